@@ -1,0 +1,14 @@
+# Notes
+
+## Open questions
+- **How far does a failure reach?** SPEC.md says both that playback stops "at the first step that fails" and that "a failure ends the repetition it occurs in". Here a failure ends the nearest repetition that was asked to go *until failure*, with everything inside it, and the macro that called it goes on. If there's no such repetition, it ends the whole run. So a failure in "repeat 5 times" also stops that macro's caller, whose later steps would otherwise run on work that's half done.
+- **Is the closing undo marker "issued"?** SPEC.md says that nothing is issued after a cancellation. Here that means no command, no prompt and no change to a counter. An undo group that's open still gets its closing marker, or the person's later edits would be undone with the run.
+
+## What must always hold
+1. A macro does what I did, in the order that I did it, as many times as I asked.
+2. If I play a macro while I'm recording, the recording gets one call to it, and none of its steps.
+3. Once I cancel, nothing more is done to my work.
+4. A step that fails ends its repetition. Nothing goes on after it, unless I asked to repeat until failure.
+5. No macro runs forever. It stops at the step budget, and tells me where.
+6. One undo takes back a whole run, however it ended, and nothing that I did afterward.
+7. At a prompt, nothing happens until I answer.
