@@ -12,3 +12,7 @@
 5. No macro runs forever. It stops at the step budget, and tells me where.
 6. One undo takes back a whole run, however it ended, and nothing that I did afterward.
 7. At a prompt, nothing happens until I answer.
+
+## Other rules
+- A run plays the macros as they were when it began. An edit takes effect in the next run.
+- One run plays at a time, and `play` is refused until its closing marker has been taken.

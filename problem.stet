@@ -1,11 +1,19 @@
 // Why a call was refused. A call that's refused changes nothing.
-pub type Problem = no_such_macro(name: Text) | no_such_steps(from: Int, to: Int, size: Size)
+pub type Problem =
+  | no_such_macro(name: Text)
+  | no_such_steps(from: Int, to: Int, size: Size)
+  | already_playing
+  | report_due
+  | no_report_due
 
 pub Problem is Shown {
   fn text(self) -> Text {
     match self {
       :no_such_macro(name) => "there's no macro named \"{name}\""
       :no_such_steps(from, to, size) => "{from}..{to} isn't a range of the macro's steps, 0..{size}"
+      :already_playing => "a macro is already playing"
+      :report_due => "the last command hasn't been reported as a success or a failure"
+      :no_report_due => "no command is waiting for a report"
     }
   }
 }

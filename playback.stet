@@ -1,0 +1,82 @@
+// One run of a macro, as a state machine that hands out one event at a time.
+
+import ./outcome { Ending, Outcome, Place }
+import ./problem { Problem }
+import ./steps { Library }
+
+// What the caller should do next.
+pub type Event<Command: Owned> =
+  | begin_undo_group
+  | command(Command)         // Carry it out, and report whether it worked.
+  | end_undo_group(Outcome)  // This is the run's last event.
+
+type Phase =
+  | starting
+  | ready
+  | awaiting_report
+  | closing(Ending)  // Only the closing marker is left.
+  | over
+
+pub type Playback<Command: Owned + Copy> {
+  // The macros as they were when the run began, so that an edit can't move a step from under it.
+  library: Frozen<Library<Command>>,
+  pub readonly position: List<Place>,
+  phase: Phase,
+}
+
+pub fn Playback.new(take library: Frozen<Library<Command>>, name: Str) -> Playback<Command> {
+  require library.has(name)
+
+  Playback { library, position: [Place { macro_name: name, step: 0 }], phase: :starting }
+}
+
+pub fn Playback.is_over(self) -> Bool { @phase is :over }
+
+pub fn Playback.next(edit self) -> Event<Command>? fails Problem {
+  loop {
+    match @phase {
+      :starting => {
+        @phase = :ready
+        return :begin_undo_group
+      }
+      :ready => if @take_step() is some(event) { return event }
+      :awaiting_report => fail :report_due
+      :closing(ending) => {
+        @phase = :over
+        return :end_undo_group(Outcome { ending, position: replace(edit @position, []) })
+      }
+      :over => return none
+    }
+  }
+}
+
+// Takes the current step, and returns an event if that needs the caller.
+fn Playback.take_step(edit self) -> Event<Command>? {
+  place = @position[@position.size - 1]
+  match @library[place.macro_name].get(place.step) {
+    some(:command(command)) => {
+      @phase = :awaiting_report
+      return :command(command)
+    }
+    none => @advance()  // The macro is empty.
+  }
+
+  none
+}
+
+pub fn Playback.report(edit self, succeeded: Bool) fails Problem {
+  if @phase is not :awaiting_report { fail :no_report_due }
+  if succeeded { @advance() } else { @phase = :closing(:failed) }
+}
+
+// Moves on from the current step, which is done.
+fn Playback.advance(edit self) {
+  edit place = @position[@position.size - 1]
+  if place.step + 1 < @library[place.macro_name].size {
+    place.step += 1
+    @phase = :ready
+  } else {
+    @position.clear()
+    @phase = :closing(:finished)
+  }
+}

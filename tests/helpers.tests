@@ -1,0 +1,35 @@
+// In these tests a command is a letter, and a capital is one that fails.
+import macros { Macros, Step }
+
+pub fn commands(letters: Str) -> List<Step<Char>> {
+  letters.char_list().map(letter => :command(letter))
+}
+
+// Plays on until there's no event, and returns what happened, as in "[ab] finished".
+pub fn drain(edit macros: Macros<Char>) -> Text {
+  var log = ""
+  while macros.next() is some(event) {
+    match event {
+      :begin_undo_group => log.add("[")
+      :command(letter) => {
+        log.push_char(letter)
+        macros.report(succeeded: letter is 'a'..='z')
+      }
+      :end_undo_group(outcome) => log.add("] {outcome}")
+    }
+  }
+
+  log
+}
+
+pub fn play(edit macros: Macros<Char>, name: Str) -> Text {
+  macros.play(name)
+  drain(edit macros)
+}
+
+// Returns macros that have just one, named "m".
+pub fn one_macro(steps: List<Step<Char>>) -> Macros<Char> {
+  var macros = Macros<Char>.new()
+  macros.define("m", steps)
+  macros
+}
