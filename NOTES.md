@@ -16,3 +16,5 @@
 ## Other rules
 - A run plays the macros as they were when it began. An edit takes effect in the next run.
 - One run plays at a time, and `play` is refused until its closing marker has been taken.
+- A run that takes exactly its budget of steps finishes. A pass through an empty macro costs one step, and has the position of step 1.
+- Repeating 0 times does nothing, and the run is an empty undo group.

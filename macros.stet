@@ -12,7 +12,11 @@ pub type Event<Command: Owned> = playback.Event<Command>
 pub type Outcome = outcome.Outcome
 pub type Place = outcome.Place
 pub type Problem = problem.Problem
+pub type Repeat = steps.Repeat
 pub type Step<Command: Owned> = steps.Step<Command>
+
+// Enough for a short macro on each line of a long file, and soon reached by an endless one.
+pub const default_step_budget = 100_000
 
 // One person's macros.
 pub type Macros<Command: Owned + Copy> {
@@ -47,11 +51,16 @@ pub fn Macros.remove(edit self, name: Str) -> List<Step<Command>>? {
   @library.edit_value(library => library.swap_remove(name))
 }
 
-// Starts a run, whose events then come from `next`.
-pub fn Macros.play(edit self, name: Str) fails Problem {
+// Starts a run, whose events then come from `next`. It takes at most `step_budget` steps.
+pub fn Macros.play(
+  edit self,
+  name: Str,
+  repeat: Repeat = :times(1),
+  step_budget: Size = default_step_budget,
+) fails Problem {
   if @is_playing() { fail :already_playing }
   if not @library.has(name) { fail :no_such_macro(name) }
-  @run = Playback.new(@library, name)
+  @run = Playback.new(@library, name, repeat, step_budget)
 }
 
 // True from `play` until `next` has returned the run's last event.

@@ -2,7 +2,7 @@
 
 import ./outcome { Ending, Outcome, Place }
 import ./problem { Problem }
-import ./steps { Library }
+import ./steps { Library, Repeat }
 
 // What the caller should do next.
 pub type Event<Command: Owned> =
@@ -22,12 +22,21 @@ pub type Playback<Command: Owned + Copy> {
   library: Frozen<Library<Command>>,
   pub readonly position: List<Place>,
   phase: Phase,
+  step_budget: Size,
+  steps_taken: Size = 0,
 }
 
-pub fn Playback.new(take library: Frozen<Library<Command>>, name: Str) -> Playback<Command> {
+pub fn Playback.new(
+  take library: Frozen<Library<Command>>,
+  name: Str,
+  repeat: Repeat,
+  step_budget: Size,
+) -> Playback<Command> {
   require library.has(name)
 
-  Playback { library, position: [Place { macro_name: name, step: 0 }], phase: :starting }
+  first = Place { macro_name: name, step: 0, pass: 0, repeat }
+  position: List<Place> = if repeat is :times(0) { [] } else { [first] }
+  Playback { library, position, phase: :starting, step_budget }
 }
 
 pub fn Playback.is_over(self) -> Bool { @phase is :over }
@@ -36,7 +45,7 @@ pub fn Playback.next(edit self) -> Event<Command>? fails Problem {
   loop {
     match @phase {
       :starting => {
-        @phase = :ready
+        @phase = if @position.is_empty() { :closing(:finished) } else { :ready }
         return :begin_undo_group
       }
       :ready => if @take_step() is some(event) { return event }
@@ -52,13 +61,20 @@ pub fn Playback.next(edit self) -> Event<Command>? fails Problem {
 
 // Takes the current step, and returns an event if that needs the caller.
 fn Playback.take_step(edit self) -> Event<Command>? {
+  if @steps_taken >= @step_budget {
+    @phase = :closing(:out_of_steps(@step_budget))
+    return none
+  }
+
+  @steps_taken += 1
   place = @position[@position.size - 1]
   match @library[place.macro_name].get(place.step) {
     some(:command(command)) => {
       @phase = :awaiting_report
       return :command(command)
     }
-    none => @advance()  // The macro is empty.
+    // A pass through an empty macro costs a step too, or it could repeat forever.
+    none => @advance()
   }
 
   none
@@ -66,7 +82,13 @@ fn Playback.take_step(edit self) -> Event<Command>? {
 
 pub fn Playback.report(edit self, succeeded: Bool) fails Problem {
   if @phase is not :awaiting_report { fail :no_report_due }
-  if succeeded { @advance() } else { @phase = :closing(:failed) }
+  if succeeded { @advance() } else { @end_repetition() }
+}
+
+// Handles a failure of the current step.
+fn Playback.end_repetition(edit self) {
+  was_expected = @position[0].repeat is :until_failure
+  @phase = :closing(if was_expected { :repeated_until_failure } else { :failed })
 }
 
 // Moves on from the current step, which is done.
@@ -75,8 +97,19 @@ fn Playback.advance(edit self) {
   if place.step + 1 < @library[place.macro_name].size {
     place.step += 1
     @phase = :ready
+  } else if has_another_pass(place) {
+    place.step = 0
+    place.pass += 1
+    @phase = :ready
   } else {
     @position.clear()
     @phase = :closing(:finished)
+  }
+}
+
+fn has_another_pass(place: Place) -> Bool {
+  match place.repeat {
+    :times(count) => place.pass + 1 < count
+    :until_failure => true
   }
 }

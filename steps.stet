@@ -4,3 +4,5 @@ pub type Step<Command: Owned> = command(Command)
 
 // Each macro's steps, by its name.
 pub type Library<Command: Owned> = Map<Text, List<Step<Command>>>
+
+pub type Repeat = times(Size) | until_failure

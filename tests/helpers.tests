@@ -1,5 +1,5 @@
 // In these tests a command is a letter, and a capital is one that fails.
-import macros { Macros, Step }
+import macros { Macros, Repeat, Step }
 
 pub fn commands(letters: Str) -> List<Step<Char>> {
   letters.char_list().map(letter => :command(letter))
@@ -22,8 +22,13 @@ pub fn drain(edit macros: Macros<Char>) -> Text {
   log
 }
 
-pub fn play(edit macros: Macros<Char>, name: Str) -> Text {
-  macros.play(name)
+pub fn play(
+  edit macros: Macros<Char>,
+  name: Str,
+  repeat: Repeat = :times(1),
+  step_budget: Size = 100,
+) -> Text {
+  macros.play(name, repeat, step_budget)
   drain(edit macros)
 }
 
