@@ -18,3 +18,4 @@
 - One run plays at a time, and `play` is refused until its closing marker has been taken.
 - A run that takes exactly its budget of steps finishes. A pass through an empty macro costs one step, and has the position of step 1.
 - Repeating 0 times does nothing, and the run is an empty undo group.
+- A call finds its macro by name when it's reached. If there's none, the run stops there, even inside a repetition until failure, where a misspelled name would otherwise look like success. Running out of steps stops the run in the same way.

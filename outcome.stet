@@ -1,6 +1,9 @@
-// Where a run is, and how it ended.
+// Where a run is, and how it ended. A position is a list of places: first the macro that was
+// played, then the one that it's calling, and so on.
 
 import ./steps { Repeat }
+
+const places_shown_at_each_end = 2
 
 // A step in one pass through a macro. Both count from 0.
 pub data Place { macro_name: Text, step: Size, pass: Size, repeat: Repeat }
@@ -22,6 +25,7 @@ pub type Ending =
   | repeated_until_failure  // The run was asked to end this way, so it's no error.
   | failed
   | out_of_steps(budget: Size)
+  | missing_macro(name: Text)
 
 // The position is where the run stopped, and is empty if it finished.
 pub data Outcome { ending: Ending, position: List<Place> }
@@ -34,8 +38,19 @@ pub Outcome is Shown {
       :repeated_until_failure => "repeated until a failure at {at}"
       :failed => "failed at {at}"
       :out_of_steps(budget) => "used up its step budget of {budget} at {at}"
+      :missing_macro(name) => "found no macro named \"{name}\" at {at}"
     }
   }
 }
 
-pub fn position_text(position: [Place]) -> Text { position.map(place => "{place}").join(" > ") }
+// A macro that calls itself can be as deep as its budget, so a long position shows just its ends.
+pub fn position_text(position: [Place]) -> Text {
+  hidden = position.size - 2 * places_shown_at_each_end
+  if hidden < 2 { return joined(position) }
+
+  outer = joined(position.first_items(places_shown_at_each_end))
+  inner = joined(position.last_items(places_shown_at_each_end))
+  "{outer} > ({hidden} more calls) > {inner}"
+}
+
+fn joined(places: [Place]) -> Text { places.map(place => "{place}").join(" > ") }

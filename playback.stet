@@ -51,8 +51,9 @@ pub fn Playback.next(edit self) -> Event<Command>? fails Problem {
       :ready => if @take_step() is some(event) { return event }
       :awaiting_report => fail :report_due
       :closing(ending) => {
+        outcome = Outcome { ending, position: replace(edit @position, []) }
         @phase = :over
-        return :end_undo_group(Outcome { ending, position: replace(edit @position, []) })
+        return :end_undo_group(outcome)
       }
       :over => return none
     }
@@ -73,6 +74,7 @@ fn Playback.take_step(edit self) -> Event<Command>? {
       @phase = :awaiting_report
       return :command(command)
     }
+    some(:call(name, repeat)) => @call(name, repeat)
     // A pass through an empty macro costs a step too, or it could repeat forever.
     none => @advance()
   }
@@ -80,31 +82,53 @@ fn Playback.take_step(edit self) -> Event<Command>? {
   none
 }
 
+fn Playback.call(edit self, name: Str, repeat: Repeat) {
+  if not @library.has(name) {
+    @phase = :closing(:missing_macro(name))
+  } else if repeat is :times(0) {
+    @advance()
+  } else {
+    @position.push(Place { macro_name: name, step: 0, pass: 0, repeat })
+  }
+}
+
 pub fn Playback.report(edit self, succeeded: Bool) fails Problem {
   if @phase is not :awaiting_report { fail :no_report_due }
   if succeeded { @advance() } else { @end_repetition() }
 }
 
-// Handles a failure of the current step.
+// A failure ends the innermost repetition that's waiting for one, or else the whole run.
 fn Playback.end_repetition(edit self) {
-  was_expected = @position[0].repeat is :until_failure
-  @phase = :closing(if was_expected { :repeated_until_failure } else { :failed })
+  match @position.find_last_where(place => place.repeat is :until_failure) {
+    none => @phase = :closing(:failed)
+    some(0) => @phase = :closing(:repeated_until_failure)
+    some(depth) => {
+      @position.truncate(depth)
+      @advance()
+    }
+  }
 }
 
-// Moves on from the current step, which is done.
+// Moves on from the current step, which is done, and leaves each macro that has nothing left.
 fn Playback.advance(edit self) {
-  edit place = @position[@position.size - 1]
-  if place.step + 1 < @library[place.macro_name].size {
-    place.step += 1
-    @phase = :ready
-  } else if has_another_pass(place) {
-    place.step = 0
-    place.pass += 1
-    @phase = :ready
-  } else {
-    @position.clear()
-    @phase = :closing(:finished)
+  @phase = :ready
+  while not @position.is_empty() {
+    edit place = @position[@position.size - 1]
+    if place.step + 1 < @library[place.macro_name].size {
+      place.step += 1
+      return
+    }
+
+    if has_another_pass(place) {
+      place.step = 0
+      place.pass += 1
+      return
+    }
+
+    _ = @position.pop()
   }
+
+  @phase = :closing(:finished)
 }
 
 fn has_another_pass(place: Place) -> Bool {

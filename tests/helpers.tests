@@ -5,6 +5,8 @@ pub fn commands(letters: Str) -> List<Step<Char>> {
   letters.char_list().map(letter => :command(letter))
 }
 
+pub fn call(name: Str, repeat: Repeat = :times(1)) -> List<Step<Char>> { [:call(name, repeat)] }
+
 // Plays on until there's no event, and returns what happened, as in "[ab] finished".
 pub fn drain(edit macros: Macros<Char>) -> Text {
   var log = ""
