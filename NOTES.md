@@ -19,3 +19,7 @@
 - A run that takes exactly its budget of steps finishes. A pass through an empty macro costs one step, and has the position of step 1.
 - Repeating 0 times does nothing, and the run is an empty undo group.
 - A call finds its macro by name when it's reached. If there's none, the run stops there, even inside a repetition until failure, where a misspelled name would otherwise look like success. Running out of steps stops the run in the same way.
+- A macro that's played while recording is stored as a call when it starts, and the call stays however that run ends.
+- Playing a macro while recording a new version of it plays the old version, and stores a call to the name. So the new version calls itself.
+- A recording can't start during a run. It can be saved or discarded during one.
+- Saving a recording replaces any macro of that name, even if the recording is empty.

@@ -18,9 +18,13 @@ pub type Step<Command: Owned> = steps.Step<Command>
 // Enough for a short macro on each line of a long file, and soon reached by an endless one.
 pub const default_step_budget = 100_000
 
-// One person's macros.
+// A macro that's still being recorded.
+pub data Recording<Command: Owned> { name: Text, steps: List<Step<Command>> }
+
+// One person's macros, with the one that they're recording and the one that's playing.
 pub type Macros<Command: Owned + Copy> {
   library: Frozen<Library<Command>>,
+  pub readonly recording: Recording<Command>? = none,
   run: Playback<Command>? = none,
 }
 
@@ -51,7 +55,35 @@ pub fn Macros.remove(edit self, name: Str) -> List<Step<Command>>? {
   @library.edit_value(library => library.swap_remove(name))
 }
 
-// Starts a run, whose events then come from `next`. It takes at most `step_budget` steps.
+// A macro that already has this name is kept, and can be played, until the recording is saved.
+pub fn Macros.start_recording(edit self, name: Str) fails Problem {
+  if @recording is not none { fail :already_recording }
+
+  // The recording would look as if it had begun, but would leave out the rest of the run.
+  if @is_playing() { fail :already_playing }
+  @recording = Recording { name, steps: [] }
+}
+
+// Ends the recording, and saves it under its name.
+pub fn Macros.stop_recording(edit self) fails Problem {
+  Recording { name, steps } = @recording.take() else fail :not_recording
+  @define(name, steps)
+}
+
+// Ends the recording, if there is one, without saving it.
+pub fn Macros.discard_recording(edit self) { @recording = none }
+
+// Notes a command that has just worked. It's ignored if nothing is being recorded, or if a macro is
+// playing, so every command can be passed here, wherever it came from.
+pub fn Macros.record(edit self, take command: Command) { @record_step(:command(command)) }
+
+fn Macros.record_step(edit self, take step: Step<Command>) {
+  if @is_playing() { return }
+  if edit @recording is some(recording) { recording.steps.push(step) }
+}
+
+// Starts a run, whose events then come from `next`. It takes at most `step_budget` steps. If a
+// macro is being recorded, it gets one call to this one.
 pub fn Macros.play(
   edit self,
   name: Str,
@@ -60,6 +92,7 @@ pub fn Macros.play(
 ) fails Problem {
   if @is_playing() { fail :already_playing }
   if not @library.has(name) { fail :no_such_macro(name) }
+  @record_step(:call(name, repeat))
   @run = Playback.new(@library, name, repeat, step_budget)
 }
 

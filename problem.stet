@@ -2,6 +2,8 @@
 pub type Problem =
   | no_such_macro(name: Text)
   | no_such_steps(from: Int, to: Int, size: Size)
+  | already_recording
+  | not_recording
   | already_playing
   | report_due
   | no_report_due
@@ -11,6 +13,8 @@ pub Problem is Shown {
     match self {
       :no_such_macro(name) => "there's no macro named \"{name}\""
       :no_such_steps(from, to, size) => "{from}..{to} isn't a range of the macro's steps, 0..{size}"
+      :already_recording => "a macro is already being recorded"
+      :not_recording => "no macro is being recorded"
       :already_playing => "a macro is already playing"
       :report_due => "the last command hasn't been reported as a success or a failure"
       :no_report_due => "no command is waiting for a report"

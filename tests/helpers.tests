@@ -7,6 +7,17 @@ pub fn commands(letters: Str) -> List<Step<Char>> {
 
 pub fn call(name: Str, repeat: Repeat = :times(1)) -> List<Step<Char>> { [:call(name, repeat)] }
 
+// As in a real editor, typed and replayed commands take the same path, which records them.
+fn carry_out(edit macros: Macros<Char>, letter: Char) -> Bool {
+  if letter is 'A'..='Z' { return false }
+  macros.record(letter)
+  true
+}
+
+pub fn type_in(edit macros: Macros<Char>, letters: Str) {
+  for letter in letters.chars { _ = carry_out(edit macros, letter) }
+}
+
 // Plays on until there's no event, and returns what happened, as in "[ab] finished".
 pub fn drain(edit macros: Macros<Char>) -> Text {
   var log = ""
@@ -15,7 +26,7 @@ pub fn drain(edit macros: Macros<Char>) -> Text {
       :begin_undo_group => log.add("[")
       :command(letter) => {
         log.push_char(letter)
-        macros.report(succeeded: letter is 'a'..='z')
+        macros.report(succeeded: carry_out(edit macros, letter))
       }
       :end_undo_group(outcome) => log.add("] {outcome}")
     }
