@@ -23,3 +23,4 @@
 - Playing a macro while recording a new version of it plays the old version, and stores a call to the name. So the new version calls itself.
 - A recording can't start during a run. It can be saved or discarded during one.
 - Saving a recording replaces any macro of that name, even if the recording is empty.
+- A command is only merged with the command just before it, and only while recording. Steps that are given to `define` or `replace_steps` are kept as they are.

@@ -24,11 +24,18 @@ pub data Recording<Command: Owned> { name: Text, steps: List<Step<Command>> }
 // One person's macros, with the one that they're recording and the one that's playing.
 pub type Macros<Command: Owned + Copy> {
   library: Frozen<Library<Command>>,
+  merge: fn(Command, Command) -> Command?,
   pub readonly recording: Recording<Command>? = none,
   run: Playback<Command>? = none,
 }
 
-pub fn Macros.new() -> Macros<Command> { Macros { library: Frozen.of(Map()) } }
+// `merge` is given two commands that were recorded one after the other. It returns one command that
+// does the work of both, or none to keep them apart.
+pub fn Macros.new(take merge: fn(Command, Command) -> Command? = never_merge) -> Macros<Command> {
+  Macros { library: Frozen.of(Map()), merge }
+}
+
+fn never_merge<Command: Owned>(_earlier: Command, _later: Command) -> Command? { none }
 
 // Returns the names of all the macros, sorted.
 pub fn Macros.names(self) -> List<Text> { @library.keys().sorted() }
@@ -79,7 +86,14 @@ pub fn Macros.record(edit self, take command: Command) { @record_step(:command(c
 
 fn Macros.record_step(edit self, take step: Step<Command>) {
   if @is_playing() { return }
-  if edit @recording is some(recording) { recording.steps.push(step) }
+  edit recording = @recording else return
+  if recording.steps.last() is some(:command(earlier))
+      and step is :command(later)
+      and @merge(earlier, later) is some(merged) {
+    recording.steps[recording.steps.size - 1] = :command(merged)
+  } else {
+    recording.steps.push(step)
+  }
 }
 
 // Starts a run, whose events then come from `next`. It takes at most `step_budget` steps. If a
