@@ -24,3 +24,5 @@
 - A recording can't start during a run. It can be saved or discarded during one.
 - Saving a recording replaces any macro of that name, even if the recording is empty.
 - A command is only merged with the command just before it, and only while recording. Steps that are given to `define` or `replace_steps` are kept as they are.
+- A run that's canceled before its first event has no events at all. One that's canceled after it has already ended keeps its outcome.
+- A command that's under way at a cancellation still needs its report. The run then counts as canceled, whatever the report says.

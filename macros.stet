@@ -125,6 +125,12 @@ pub fn Macros.report(edit self, succeeded: Bool) fails Problem {
   run.report(succeeded)
 }
 
+// Stops the run, if there is one. A command that's under way still needs its report, and `next`
+// then gives only the marker that closes the undo group, if one was opened.
+pub fn Macros.cancel(edit self) {
+  if edit @run is some(run) { run.cancel() }
+}
+
 // The step that's being carried out, or else the one that comes next. It's empty if there's
 // neither.
 pub fn Macros.position(self) -> [Place] {

@@ -24,6 +24,7 @@ pub type Ending =
   | finished
   | repeated_until_failure  // The run was asked to end this way, so it's no error.
   | failed
+  | canceled
   | out_of_steps(budget: Size)
   | missing_macro(name: Text)
 
@@ -37,6 +38,7 @@ pub Outcome is Shown {
       :finished => "finished"
       :repeated_until_failure => "repeated until a failure at {at}"
       :failed => "failed at {at}"
+      :canceled => "canceled at {at}"
       :out_of_steps(budget) => "used up its step budget of {budget} at {at}"
       :missing_macro(name) => "found no macro named \"{name}\" at {at}"
     }

@@ -14,6 +14,7 @@ type Phase =
   | starting
   | ready
   | awaiting_report
+  | canceling        // The run was canceled, but its last command is still under way.
   | closing(Ending)  // Only the closing marker is left.
   | over
 
@@ -49,7 +50,7 @@ pub fn Playback.next(edit self) -> Event<Command>? fails Problem {
         return :begin_undo_group
       }
       :ready => if @take_step() is some(event) { return event }
-      :awaiting_report => fail :report_due
+      :awaiting_report | :canceling => fail :report_due
       :closing(ending) => {
         outcome = Outcome { ending, position: replace(edit @position, []) }
         @phase = :over
@@ -93,8 +94,25 @@ fn Playback.call(edit self, name: Str, repeat: Repeat) {
 }
 
 pub fn Playback.report(edit self, succeeded: Bool) fails Problem {
-  if @phase is not :awaiting_report { fail :no_report_due }
-  if succeeded { @advance() } else { @end_repetition() }
+  match @phase {
+    :awaiting_report => if succeeded { @advance() } else { @end_repetition() }
+    :canceling => @phase = :closing(:canceled)
+    else => fail :no_report_due
+  }
+}
+
+pub fn Playback.cancel(edit self) {
+  match @phase {
+    // No undo group was opened, so there's none to close.
+    :starting => {
+      @position.clear()
+      @phase = :over
+    }
+    :ready => @phase = :closing(:canceled)
+    // The group stays open until the report, so that what the command does is inside it.
+    :awaiting_report => @phase = :canceling
+    :canceling | :closing(_) | :over => {}
+  }
 }
 
 // A failure ends the innermost repetition that's waiting for one, or else the whole run.
