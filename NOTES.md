@@ -26,3 +26,5 @@
 - A command is only merged with the command just before it, and only while recording. Steps that are given to `define` or `replace_steps` are kept as they are.
 - A run that's canceled before its first event has no events at all. One that's canceled after it has already ended keeps its outcome.
 - A command that's under way at a cancellation still needs its report. The run then counts as canceled, whatever the report says.
+- A prompt and its input count as one step. Input that fails is a failure of that step.
+- Whatever the person does during a pause is inside the run's undo group, and isn't recorded.

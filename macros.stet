@@ -84,6 +84,10 @@ pub fn Macros.discard_recording(edit self) { @recording = none }
 // playing, so every command can be passed here, wherever it came from.
 pub fn Macros.record(edit self, take command: Command) { @record_step(:command(command)) }
 
+// Marks a place where playback will pause for input. Whatever is typed for it now shouldn't be
+// passed to `record`, or it will be repeated as well.
+pub fn Macros.record_prompt(edit self, label: Str) { @record_step(:prompt(label)) }
+
 fn Macros.record_step(edit self, take step: Step<Command>) {
   if @is_playing() { return }
   edit recording = @recording else return
@@ -113,7 +117,11 @@ pub fn Macros.play(
 // True from `play` until `next` has returned the run's last event.
 pub fn Macros.is_playing(self) -> Bool { @run is some(run) and not run.is_over() }
 
-// Returns what to do next, or none if nothing is playing. Fails if a command hasn't been reported.
+// True from a prompt until `resume` or `cancel`.
+pub fn Macros.is_paused(self) -> Bool { @run is some(run) and run.is_paused() }
+
+// Returns what to do next, or none if the run is paused or there isn't one. Fails if the last
+// command hasn't been reported.
 pub fn Macros.next(edit self) -> Event<Command>? fails Problem {
   edit run = try @run
   run.next()
@@ -123,6 +131,12 @@ pub fn Macros.next(edit self) -> Event<Command>? fails Problem {
 pub fn Macros.report(edit self, succeeded: Bool) fails Problem {
   edit run = @run else fail :no_report_due
   run.report(succeeded)
+}
+
+// Goes on from a prompt. If there's input, `next` returns it as the command for that step.
+pub fn Macros.resume(edit self, take input: Command? = none) fails Problem {
+  edit run = @run else fail :not_paused
+  run.resume(input)
 }
 
 // Stops the run, if there is one. A command that's under way still needs its report, and `next`

@@ -8,11 +8,14 @@ import ./steps { Library, Repeat }
 pub type Event<Command: Owned> =
   | begin_undo_group
   | command(Command)         // Carry it out, and report whether it worked.
+  | prompt(label: Text)      // Ask the person, and then resume.
   | end_undo_group(Outcome)  // This is the run's last event.
 
-type Phase =
+type Phase<Command: Owned> =
   | starting
   | ready
+  | paused
+  | answered(Command)
   | awaiting_report
   | canceling        // The run was canceled, but its last command is still under way.
   | closing(Ending)  // Only the closing marker is left.
@@ -22,7 +25,7 @@ pub type Playback<Command: Owned + Copy> {
   // The macros as they were when the run began, so that an edit can't move a step from under it.
   library: Frozen<Library<Command>>,
   pub readonly position: List<Place>,
-  phase: Phase,
+  phase: Phase<Command>,
   step_budget: Size,
   steps_taken: Size = 0,
 }
@@ -42,6 +45,8 @@ pub fn Playback.new(
 
 pub fn Playback.is_over(self) -> Bool { @phase is :over }
 
+pub fn Playback.is_paused(self) -> Bool { @phase is :paused }
+
 pub fn Playback.next(edit self) -> Event<Command>? fails Problem {
   loop {
     match @phase {
@@ -50,13 +55,18 @@ pub fn Playback.next(edit self) -> Event<Command>? fails Problem {
         return :begin_undo_group
       }
       :ready => if @take_step() is some(event) { return event }
+      :answered(input) => {
+        event = Event.command(input)
+        @phase = :awaiting_report
+        return event
+      }
       :awaiting_report | :canceling => fail :report_due
       :closing(ending) => {
         outcome = Outcome { ending, position: replace(edit @position, []) }
         @phase = :over
         return :end_undo_group(outcome)
       }
-      :over => return none
+      :paused | :over => return none
     }
   }
 }
@@ -74,6 +84,10 @@ fn Playback.take_step(edit self) -> Event<Command>? {
     some(:command(command)) => {
       @phase = :awaiting_report
       return :command(command)
+    }
+    some(:prompt(label)) => {
+      @phase = :paused
+      return :prompt(label)
     }
     some(:call(name, repeat)) => @call(name, repeat)
     // A pass through an empty macro costs a step too, or it could repeat forever.
@@ -101,6 +115,11 @@ pub fn Playback.report(edit self, succeeded: Bool) fails Problem {
   }
 }
 
+pub fn Playback.resume(edit self, take input: Command?) fails Problem {
+  if not @is_paused() { fail :not_paused }
+  if input is some(command) { @phase = :answered(command) } else { @advance() }
+}
+
 pub fn Playback.cancel(edit self) {
   match @phase {
     // No undo group was opened, so there's none to close.
@@ -108,7 +127,7 @@ pub fn Playback.cancel(edit self) {
       @position.clear()
       @phase = :over
     }
-    :ready => @phase = :closing(:canceled)
+    :ready | :paused | :answered(_) => @phase = :closing(:canceled)
     // The group stays open until the report, so that what the command does is inside it.
     :awaiting_report => @phase = :canceling
     :canceling | :closing(_) | :over => {}

@@ -7,6 +7,7 @@ pub type Problem =
   | already_playing
   | report_due
   | no_report_due
+  | not_paused
 
 pub Problem is Shown {
   fn text(self) -> Text {
@@ -18,6 +19,7 @@ pub Problem is Shown {
       :already_playing => "a macro is already playing"
       :report_due => "the last command hasn't been reported as a success or a failure"
       :no_report_due => "no command is waiting for a report"
+      :not_paused => "no macro is paused at a prompt"
     }
   }
 }

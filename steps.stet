@@ -1,6 +1,9 @@
 // What a macro is made of. A Command is the caller's own type, which the package never looks into.
 
-pub type Step<Command: Owned> = command(Command) | call(name: Text, repeat: Repeat)
+pub type Step<Command: Owned> =
+  | command(Command)
+  | call(name: Text, repeat: Repeat)
+  | prompt(label: Text)
 
 // Each macro's steps, by its name.
 pub type Library<Command: Owned> = Map<Text, List<Step<Command>>>

@@ -7,6 +7,8 @@ pub fn commands(letters: Str) -> List<Step<Char>> {
 
 pub fn call(name: Str, repeat: Repeat = :times(1)) -> List<Step<Char>> { [:call(name, repeat)] }
 
+pub fn prompt(label: Str) -> List<Step<Char>> { [:prompt(label)] }
+
 // As in a real editor, typed and replayed commands take the same path, which records them.
 fn carry_out(edit macros: Macros<Char>, letter: Char) -> Bool {
   if letter is 'A'..='Z' { return false }
@@ -28,6 +30,7 @@ pub fn drain(edit macros: Macros<Char>) -> Text {
         log.push_char(letter)
         macros.report(succeeded: carry_out(edit macros, letter))
       }
+      :prompt(label) => log.add("<{label}>")
       :end_undo_group(outcome) => log.add("] {outcome}")
     }
   }
