@@ -28,3 +28,5 @@
 - A command that's under way at a cancellation still needs its report. The run then counts as canceled, whatever the report says.
 - A prompt and its input count as one step. Input that fails is a failure of that step.
 - Whatever the person does during a pause is inside the run's undo group, and isn't recorded.
+- Counters are shared by all macros, start at 0 and keep their values between runs. Nothing is rolled back when a run fails or is canceled.
+- A step that would overflow a 64-bit counter leaves it as it was, and stops the run, even inside a repetition until failure.

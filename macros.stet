@@ -2,6 +2,7 @@
 
 pub module
 
+import ./counters { Counters }
 import ./outcome
 import ./playback { Playback }
 import ./problem
@@ -24,6 +25,7 @@ pub data Recording<Command: Owned> { name: Text, steps: List<Step<Command>> }
 // One person's macros, with the one that they're recording and the one that's playing.
 pub type Macros<Command: Owned + Copy> {
   library: Frozen<Library<Command>>,
+  counters: Counters = Counters.new(),
   merge: fn(Command, Command) -> Command?,
   pub readonly recording: Recording<Command>? = none,
   run: Playback<Command>? = none,
@@ -88,6 +90,21 @@ pub fn Macros.record(edit self, take command: Command) { @record_step(:command(c
 // passed to `record`, or it will be repeated as well.
 pub fn Macros.record_prompt(edit self, label: Str) { @record_step(:prompt(label)) }
 
+// A command can read a counter as it's carried out, for example to number a list. Each starts at 0.
+pub fn Macros.counter(self, name: Str) -> Int { @counters.get(name) }
+
+// Sets a counter now, and records that as a step.
+pub fn Macros.set_counter(edit self, name: Str, value: Int) {
+  @counters.set(name, value)
+  @record_step(:set_counter(name, value))
+}
+
+// Adds to a counter now, and records that as a step.
+pub fn Macros.add_to_counter(edit self, name: Str, amount: Int) fails Problem {
+  @counters.add(name, amount) catch _ { fail :counter_overflow(name) }
+  @record_step(:add_to_counter(name, amount))
+}
+
 fn Macros.record_step(edit self, take step: Step<Command>) {
   if @is_playing() { return }
   edit recording = @recording else return
@@ -124,7 +141,7 @@ pub fn Macros.is_paused(self) -> Bool { @run is some(run) and run.is_paused() }
 // command hasn't been reported.
 pub fn Macros.next(edit self) -> Event<Command>? fails Problem {
   edit run = try @run
-  run.next()
+  run.next(edit @counters)
 }
 
 // Says whether the command that `next` last returned worked. Each command needs one report.

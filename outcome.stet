@@ -27,6 +27,7 @@ pub type Ending =
   | canceled
   | out_of_steps(budget: Size)
   | missing_macro(name: Text)
+  | counter_overflow(name: Text)
 
 // The position is where the run stopped, and is empty if it finished.
 pub data Outcome { ending: Ending, position: List<Place> }
@@ -41,6 +42,7 @@ pub Outcome is Shown {
       :canceled => "canceled at {at}"
       :out_of_steps(budget) => "used up its step budget of {budget} at {at}"
       :missing_macro(name) => "found no macro named \"{name}\" at {at}"
+      :counter_overflow(name) => "would have overflowed the counter \"{name}\" at {at}"
     }
   }
 }

@@ -1,5 +1,6 @@
 // One run of a macro, as a state machine that hands out one event at a time.
 
+import ./counters { Counters }
 import ./outcome { Ending, Outcome, Place }
 import ./problem { Problem }
 import ./steps { Library, Repeat }
@@ -47,14 +48,14 @@ pub fn Playback.is_over(self) -> Bool { @phase is :over }
 
 pub fn Playback.is_paused(self) -> Bool { @phase is :paused }
 
-pub fn Playback.next(edit self) -> Event<Command>? fails Problem {
+pub fn Playback.next(edit self, edit counters: Counters) -> Event<Command>? fails Problem {
   loop {
     match @phase {
       :starting => {
         @phase = if @position.is_empty() { :closing(:finished) } else { :ready }
         return :begin_undo_group
       }
-      :ready => if @take_step() is some(event) { return event }
+      :ready => if @take_step(edit counters) is some(event) { return event }
       :answered(input) => {
         event = Event.command(input)
         @phase = :awaiting_report
@@ -72,7 +73,7 @@ pub fn Playback.next(edit self) -> Event<Command>? fails Problem {
 }
 
 // Takes the current step, and returns an event if that needs the caller.
-fn Playback.take_step(edit self) -> Event<Command>? {
+fn Playback.take_step(edit self, edit counters: Counters) -> Event<Command>? {
   if @steps_taken >= @step_budget {
     @phase = :closing(:out_of_steps(@step_budget))
     return none
@@ -90,6 +91,18 @@ fn Playback.take_step(edit self) -> Event<Command>? {
       return :prompt(label)
     }
     some(:call(name, repeat)) => @call(name, repeat)
+    some(:set_counter(name, value)) => {
+      counters.set(name, value)
+      @advance()
+    }
+    some(:add_to_counter(name, amount)) => {
+      counters.add(name, amount) catch _ {
+        @phase = :closing(:counter_overflow(name))
+        return none
+      }
+
+      @advance()
+    }
     // A pass through an empty macro costs a step too, or it could repeat forever.
     none => @advance()
   }

@@ -8,6 +8,7 @@ pub type Problem =
   | report_due
   | no_report_due
   | not_paused
+  | counter_overflow(name: Text)
 
 pub Problem is Shown {
   fn text(self) -> Text {
@@ -20,6 +21,7 @@ pub Problem is Shown {
       :report_due => "the last command hasn't been reported as a success or a failure"
       :no_report_due => "no command is waiting for a report"
       :not_paused => "no macro is paused at a prompt"
+      :counter_overflow(name) => "the counter \"{name}\" would overflow"
     }
   }
 }

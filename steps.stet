@@ -4,6 +4,8 @@ pub type Step<Command: Owned> =
   | command(Command)
   | call(name: Text, repeat: Repeat)
   | prompt(label: Text)
+  | set_counter(name: Text, value: Int)
+  | add_to_counter(name: Text, amount: Int)
 
 // Each macro's steps, by its name.
 pub type Library<Command: Owned> = Map<Text, List<Step<Command>>>
