@@ -2,6 +2,10 @@
 
 pub module
 
+// A panic in the middle of a run would take the person's unsaved work with it.
+must not panic
+must terminate
+
 import ./counters { Counters }
 import ./outcome
 import ./playback { Playback }

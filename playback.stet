@@ -30,6 +30,24 @@ pub type Playback<Command: Owned + Copy> {
   step_budget: Size,
   steps_taken: Size = 0,
 }
+  claim @steps_taken <= @step_budget
+  claim every place in @position { @library.has(place.macro_name) }
+
+  // A run that's under way is always at some step, and one that stops early says which.
+  claim match @phase {
+    :starting => true
+    :closing(:finished) | :over => @position.is_empty()
+    else => not @position.is_empty()
+  }
+
+  // Each pass takes at least one step, so the budget also keeps a count of passes from overflowing.
+  claim every place in @position {
+    if @phase is :starting | :ready | :closing(_) {
+      place.pass <= @steps_taken
+    } else {
+      place.pass < @steps_taken
+    }
+  }
 
 pub fn Playback.new(
   take library: Frozen<Library<Command>>,
@@ -50,6 +68,8 @@ pub fn Playback.is_paused(self) -> Bool { @phase is :paused }
 
 pub fn Playback.next(edit self, edit counters: Counters) -> Event<Command>? fails Problem {
   loop {
+    decreases (@step_budget - @steps_taken, if @phase is :ready { 1 } else { 0 })
+
     match @phase {
       :starting => {
         @phase = if @position.is_empty() { :closing(:finished) } else { :ready }
@@ -74,6 +94,8 @@ pub fn Playback.next(edit self, edit counters: Counters) -> Event<Command>? fail
 
 // Takes the current step, and returns an event if that needs the caller.
 fn Playback.take_step(edit self, edit counters: Counters) -> Event<Command>? {
+  proved require @phase is :ready
+
   if @steps_taken >= @step_budget {
     @phase = :closing(:out_of_steps(@step_budget))
     return none
@@ -111,6 +133,8 @@ fn Playback.take_step(edit self, edit counters: Counters) -> Event<Command>? {
 }
 
 fn Playback.call(edit self, name: Str, repeat: Repeat) {
+  proved require @has_taken_step()
+
   if not @library.has(name) {
     @phase = :closing(:missing_macro(name))
   } else if repeat is :times(0) {
@@ -149,6 +173,8 @@ pub fn Playback.cancel(edit self) {
 
 // A failure ends the innermost repetition that's waiting for one, or else the whole run.
 fn Playback.end_repetition(edit self) {
+  proved require @has_taken_step()
+
   match @position.find_last_where(place => place.repeat is :until_failure) {
     none => @phase = :closing(:failed)
     some(0) => @phase = :closing(:repeated_until_failure)
@@ -161,8 +187,12 @@ fn Playback.end_repetition(edit self) {
 
 // Moves on from the current step, which is done, and leaves each macro that has nothing left.
 fn Playback.advance(edit self) {
+  proved require @has_taken_step()
+
   @phase = :ready
   while not @position.is_empty() {
+    decreases @position.size
+
     edit place = @position[@position.size - 1]
     if place.step + 1 < @library[place.macro_name].size {
       place.step += 1
@@ -186,4 +216,10 @@ fn has_another_pass(place: Place) -> Bool {
     :times(count) => place.pass + 1 < count
     :until_failure => true
   }
+}
+
+// Whether there's a current step, and it has been paid for from the budget.
+spec fn Playback.has_taken_step(self) -> Bool {
+  @phase is :ready | :paused | :awaiting_report
+    and every place in @position { place.pass < @steps_taken }
 }
