@@ -34,6 +34,10 @@ pub type Macros<Command: Owned + Copy> {
   pub readonly recording: Recording<Command>? = none,
   run: Playback<Command>? = none,
 }
+  // Nothing that happens during a run gets into a recording.
+  claim every pub method except [stop_recording, discard_recording] {
+    if (old self).is_playing() { identical(@recording, old @recording) }
+  }
 
 // `merge` is given two commands that were recorded one after the other. It returns one command that
 // does the work of both, or none to keep them apart.
@@ -51,6 +55,9 @@ pub fn Macros.steps_of(self, name: Str) -> [Step<Command>]? { (try @library.get(
 // Adds a macro, or replaces the one that has this name.
 pub fn Macros.define(edit self, name: Str, take new_steps: List<Step<Command>>) {
   claim identical(@steps_of(name), some(old new_steps[..]))
+  claim every other: Text {
+    other == name or identical(@steps_of(other), (old self).steps_of(other))
+  }
 
   @library.edit_value(library => library[name] = new_steps)
 }
@@ -58,6 +65,12 @@ pub fn Macros.define(edit self, name: Str, take new_steps: List<Step<Command>>) 
 // Puts new steps in place of those in from..to. An empty range inserts, and no new steps deletes.
 pub fn Macros.replace_steps(edit self, name: Str, from: Int, to: Int, new_steps: [Step<Command>])
     fails Problem {
+  claim succeeds == ((old self).steps_of(name) is some(before) and 0 <= from <= to <= before.size)
+  claim if fails { identical(self, old self) }
+  claim if succeeds and (old self).steps_of(name) is some(before) {
+    @steps_of(name) is some(after) and identical(after, before[..from] + new_steps + before[to..])
+  }
+
   current = @steps_of(name) else fail :no_such_macro(name)
   if not (0 <= from <= to <= current.size) { fail :no_such_steps(from, to, current.size) }
   @define(name, current[..from] + new_steps + current[to..])
@@ -79,6 +92,9 @@ pub fn Macros.start_recording(edit self, name: Str) fails Problem {
 
 // Ends the recording, and saves it under its name.
 pub fn Macros.stop_recording(edit self) fails Problem {
+  claim fails == (old @recording is none)
+  claim if old @recording is some(done) { identical(@steps_of(done.name), some(done.steps[..])) }
+
   Recording { name, steps } = @recording.take() else fail :not_recording
   @define(name, steps)
 }
@@ -129,6 +145,13 @@ pub fn Macros.play(
   repeat: Repeat = :times(1),
   step_budget: Size = default_step_budget,
 ) fails Problem {
+  claim fails == ((old self).is_playing() or (old self).steps_of(name) is none)
+  claim if fails { identical(self, old self) } else { @is_playing() }
+  claim if succeeds and old @recording is some(before) {
+    @recording is some(after)
+      and identical(after.steps, before.steps + [Step<Command>.call(name, repeat)])
+  }
+
   if @is_playing() { fail :already_playing }
   if not @library.has(name) { fail :no_such_macro(name) }
   @record_step(:call(name, repeat))
