@@ -39,6 +39,16 @@ pub type Macros<Command: Owned + Copy> {
     if (old self).is_playing() { identical(@recording, old @recording) }
   }
 
+  // A run that has stopped stays stopped.
+  claim every pub method except [play] {
+    if (old self).has_stopped() { @has_stopped() }
+  }
+
+  // A run that's paused stays where it is.
+  claim every pub method except [resume, cancel] {
+    if (old self).is_paused() { @is_paused() and @position() == (old self).position() }
+  }
+
 // `merge` is given two commands that were recorded one after the other. It returns one command that
 // does the work of both, or none to keep them apart.
 pub fn Macros.new(take merge: fn(Command, Command) -> Command? = never_merge) -> Macros<Command> {
@@ -167,12 +177,37 @@ pub fn Macros.is_paused(self) -> Bool { @run is some(run) and run.is_paused() }
 // Returns what to do next, or none if the run is paused or there isn't one. Fails if the last
 // command hasn't been reported.
 pub fn Macros.next(edit self) -> Event<Command>? fails Problem {
+  claim if (old self).is_paused() { succeeds and result is none and identical(self, old self) }
+  claim if succeeds and result is some(:prompt(_)) { @is_paused() }
+  claim if (old self).has_stopped() {
+    identical(@counters, old @counters) and (fails or result is none | some(:end_undo_group(_)))
+  }
+
   edit run = try @run
   run.next(edit @counters)
 }
 
 // Says whether the command that `next` last returned worked. Each command needs one report.
 pub fn Macros.report(edit self, succeeded: Bool) fails Problem {
+  spec before = (old self).position()
+
+  claim if fails { identical(self, old self) }
+
+  // A failure that no repetition is waiting for stops the run, right where it is.
+  claim if succeeds and not succeeded and before.all(place => place.repeat is not :until_failure) {
+    @has_stopped() and @position() == before
+  }
+
+  // Any other failure leaves the innermost repetition that's waiting for one.
+  claim if succeeds and not succeeded and not @has_stopped() {
+    every depth, place in before {
+      if place.repeat is :until_failure
+          and before[depth + 1..].all(inner => inner.repeat is not :until_failure) {
+        @position().size <= depth
+      }
+    }
+  }
+
   edit run = @run else fail :no_report_due
   run.report(succeeded)
 }
@@ -186,6 +221,8 @@ pub fn Macros.resume(edit self, take input: Command? = none) fails Problem {
 // Stops the run, if there is one. A command that's under way still needs its report, and `next`
 // then gives only the marker that closes the undo group, if one was opened.
 pub fn Macros.cancel(edit self) {
+  claim @has_stopped()
+
   if edit @run is some(run) { run.cancel() }
 }
 
@@ -197,3 +234,8 @@ pub fn Macros.position(self) -> [Place] {
 
 // Words a position for a status line.
 pub fn position_text(position: [Place]) -> Text { outcome.position_text(position) }
+
+// The claims are written in terms of these definitions.
+
+// Whether the run, if there is one, has no steps left to take. Its closing marker may still be due.
+pub spec fn Macros.has_stopped(self) -> Bool { @run is not some(run) or run.has_stopped() }

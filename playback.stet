@@ -223,3 +223,5 @@ spec fn Playback.has_taken_step(self) -> Bool {
   @phase is :ready | :paused | :awaiting_report
     and every place in @position { place.pass < @steps_taken }
 }
+
+pub spec fn Playback.has_stopped(self) -> Bool { @phase is :canceling | :closing(_) | :over }
