@@ -49,6 +49,10 @@ pub type Macros<Command: Owned + Copy> {
     if (old self).is_paused() { @is_paused() and @position() == (old self).position() }
   }
 
+  // Only a marker opens or closes an undo group, and only a new run gets a new budget.
+  claim every pub method except [next] { @is_undo_group_open() == (old self).is_undo_group_open() }
+  claim every pub method except [play] { @commands_left() <= (old self).commands_left() }
+
 // `merge` is given two commands that were recorded one after the other. It returns one command that
 // does the work of both, or none to keep them apart.
 pub fn Macros.new(take merge: fn(Command, Command) -> Command? = never_merge) -> Macros<Command> {
@@ -156,7 +160,12 @@ pub fn Macros.play(
   step_budget: Size = default_step_budget,
 ) fails Problem {
   claim fails == ((old self).is_playing() or (old self).steps_of(name) is none)
-  claim if fails { identical(self, old self) } else { @is_playing() }
+  claim if fails {
+    identical(self, old self)
+  } else {
+    @is_playing() and @commands_left() == step_budget
+  }
+
   claim if succeeds and old @recording is some(before) {
     @recording is some(after)
       and identical(after.steps, before.steps + [Step<Command>.call(name, repeat)])
@@ -177,7 +186,33 @@ pub fn Macros.is_paused(self) -> Bool { @run is some(run) and run.is_paused() }
 // Returns what to do next, or none if the run is paused or there isn't one. Fails if the last
 // command hasn't been reported.
 pub fn Macros.next(edit self) -> Event<Command>? fails Problem {
-  claim if (old self).is_paused() { succeeds and result is none and identical(self, old self) }
+  spec was_open = (old self).is_undo_group_open()
+
+  claim if fails { identical(self, old self) }
+  claim if succeeds {
+    (result is none) == ((old self).is_paused() or not (old self).is_playing())
+  }
+
+  // Each run is one undo group, which holds all of its commands and prompts.
+  claim if succeeds {
+    match result {
+      some(:begin_undo_group) => not was_open and @is_undo_group_open()
+      some(:command(_) | :prompt(_)) => was_open and @is_undo_group_open()
+      some(:end_undo_group(_)) => was_open and not @is_undo_group_open() and not @is_playing()
+      none => identical(self, old self)
+    }
+  }
+
+  // Each command comes out of the budget, and a run that stops early says where.
+  claim if succeeds and result is some(:command(_)) {
+    0 <= @commands_left() < (old self).commands_left()
+  }
+
+  claim if succeeds and result is some(:end_undo_group(outcome)) {
+    outcome.position.is_empty() == (outcome.ending is :finished)
+  }
+
+  claim if (old self).is_paused() { succeeds and result is none }
   claim if succeeds and result is some(:prompt(_)) { @is_paused() }
   claim if (old self).has_stopped() {
     identical(@counters, old @counters) and (fails or result is none | some(:end_undo_group(_)))
@@ -239,3 +274,12 @@ pub fn position_text(position: [Place]) -> Text { outcome.position_text(position
 
 // Whether the run, if there is one, has no steps left to take. Its closing marker may still be due.
 pub spec fn Macros.has_stopped(self) -> Bool { @run is not some(run) or run.has_stopped() }
+
+pub spec fn Macros.is_undo_group_open(self) -> Bool {
+  @run is some(run) and run.is_undo_group_open()
+}
+
+// The most commands that the run can still issue.
+pub spec fn Macros.commands_left(self) -> Int {
+  if @run is some(run) { run.commands_left() } else { 0 }
+}

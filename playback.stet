@@ -69,6 +69,11 @@ pub fn Playback.is_paused(self) -> Bool { @phase is :paused }
 pub fn Playback.next(edit self, edit counters: Counters) -> Event<Command>? fails Problem {
   loop {
     decreases (@step_budget - @steps_taken, if @phase is :ready { 1 } else { 0 })
+    invariant if old @phase is :ready {
+      @phase is :ready | :closing(_) and @commands_left() <= (old self).commands_left()
+    } else {
+      identical(self, old self) and identical(counters, old counters)
+    }
 
     match @phase {
       :starting => {
@@ -225,3 +230,12 @@ spec fn Playback.has_taken_step(self) -> Bool {
 }
 
 pub spec fn Playback.has_stopped(self) -> Bool { @phase is :canceling | :closing(_) | :over }
+
+pub spec fn Playback.is_undo_group_open(self) -> Bool { @phase is not (:starting | :over) }
+
+// A prompt's input was paid for with the prompt.
+pub spec fn Playback.commands_left(self) -> Int {
+  claim result >= 0
+
+  @step_budget - @steps_taken + if @phase is :paused | :answered(_) { 1 } else { 0 }
+}
