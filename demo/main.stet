@@ -1,0 +1,87 @@
+// Adds macros to a tiny editor. To use your own, start from `perform` and `play_on`.
+import macros { Macros, Outcome, position_text }
+import ./editor { Buffer, Edit, merge_edits }
+
+type App { buffer: Buffer, macros: Macros<Edit>, undo_stack: List<Buffer> = [] }
+
+fn App.new(take lines: List<Text>) -> App {
+  App { buffer: Buffer { lines }, macros: Macros<Edit>.new(merge_edits) }
+}
+
+// Every edit comes through here, whether it was typed or replayed.
+fn App.perform(edit self, change: Edit) -> Bool {
+  succeeded = @buffer.apply(change, @macros.counter("number"))
+  if succeeded { @macros.record(change) }
+  succeeded
+}
+
+// Plays until the run ends, and returns how. Returns none if it pauses first.
+fn App.play_on(edit self) -> Outcome? {
+  while @macros.next() is some(event) {
+    match event {
+      :begin_undo_group => @undo_stack.push(@buffer)
+      :command(change) => {
+        succeeded = @perform(change)
+        @macros.report(succeeded)
+      }
+      :prompt(label) => Console.print("{label} (at {position_text(@macros.position())})")
+      :end_undo_group(outcome) => return outcome
+    }
+  }
+
+  none
+}
+
+fn App.undo(edit self) {
+  if @undo_stack.pop() is some(earlier) { @buffer = earlier }
+}
+
+fn App.type_in(edit self, text: Str) {
+  for letter in text.chars { _ = @perform(:insert("{letter}")) }
+}
+
+fn App.show(self, heading: Str) {
+  Console.print(heading)
+  for line in @buffer.lines { Console.print("  {line}") }
+}
+
+// Numbers the first line by hand, and has a macro do the rest.
+fn number_lines(edit app: App) {
+  app.macros.start_recording("number")
+  app.macros.add_to_counter("number", 1)
+  _ = app.perform(:insert_number)
+  app.type_in(". ")
+  _ = app.perform(:down(1))
+  app.macros.stop_recording()
+
+  app.macros.play("number", :until_failure)
+  if app.play_on() is some(outcome) { app.show("The run {outcome}:") }
+}
+
+// Writes a macro that asks for input, answers it once, and cancels it the second time.
+fn add_amounts(edit app: App) {
+  app.macros.define("amount", [:command(:line_end), :prompt("How much?"), :command(:down(1))])
+  app.buffer = Buffer { lines: app.buffer.lines }
+  app.macros.play("amount", :times(3))
+  _ = app.play_on()
+  app.macros.resume(:insert(", 2 kg"))
+  _ = app.play_on()
+  app.macros.cancel()
+  if app.play_on() is some(outcome) { app.show("The run was {outcome}:") }
+}
+
+// Edits a macro so that it calls itself before it moves on, and so never ends.
+fn run_away(edit app: App) {
+  app.macros.replace_steps("number", 3, 3, [:call("number", :times(1))])
+  app.macros.play("number", step_budget: 10)
+  if app.play_on() is some(outcome) { app.show("The run {outcome}:") }
+  app.undo()
+  app.show("After one undo:")
+}
+
+fn main() {
+  var app = App.new(["flour", "sugar", "eggs"])
+  number_lines(edit app)
+  add_amounts(edit app)
+  run_away(edit app)
+}

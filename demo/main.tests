@@ -1,0 +1,57 @@
+import system { FakeLog, FakeStdout }
+
+test "the demo numbers a list, asks for amounts, and undoes a runaway macro" {
+  var stdout = FakeStdout.new()
+  code = with Console = edit stdout, Log = FakeLog.new() { main() }
+  expect code == 0
+  expect stdout.out.utf8_lossy() == """
+    The run repeated until a failure at "number" step 4 (pass 2):
+      1. flour
+      2. sugar
+      3. eggs
+    How much? (at "amount" step 2 (pass 1 of 3))
+    How much? (at "amount" step 2 (pass 2 of 3))
+    The run was canceled at "amount" step 2 (pass 2 of 3):
+      1. flour, 2 kg
+      2. sugar
+      3. eggs
+    The run used up its step budget of 10 at "number" step 4 > "number" step 4 > "number" step 3:
+      1. flour, 2 kg
+      2. sugar4. 5. 6
+      3. eggs
+    After one undo:
+      1. flour, 2 kg
+      2. sugar
+      3. eggs
+
+    """
+}
+
+type Key = edit_text(Edit) | down | count(i8) | play_signature
+
+test "a replay leaves the text as the person's own keys did" (keys: List<Key>) {
+  lines: List<Text> = ["one", "two", "three", "four"]
+  var app = App.new(lines)
+  app.macros.define("signature", [:command(:line_end), :command(:insert(" (Ann)"))])
+  with Console = FakeStdout.new() {
+    app.macros.start_recording("keys")
+    for key in keys {
+      match key {
+        :edit_text(change) => _ = app.perform(change)
+        :down => _ = app.perform(:down(1))
+        :count(amount) => app.macros.add_to_counter("number", amount)
+        :play_signature => {
+          app.macros.play("signature")
+          _ = app.play_on()
+        }
+      }
+    }
+
+    app.macros.stop_recording()
+    typed = replace(edit app.buffer, Buffer { lines })
+    app.macros.set_counter("number", 0)
+    app.macros.play("keys")
+    expect app.play_on()?.ending == :finished
+    expect app.buffer == typed
+  }
+}
