@@ -188,7 +188,9 @@ pub fn Macros.is_paused(self) -> Bool { @run is some(run) and run.is_paused() }
 pub fn Macros.next(edit self) -> Event<Command>? fails Problem {
   spec was_open = (old self).is_undo_group_open()
 
+  claim fails == (old self).is_report_due()
   claim if fails { identical(self, old self) }
+  claim if succeeds and result is some(:command(_)) { @is_report_due() }
   claim if succeeds {
     (result is none) == ((old self).is_paused() or not (old self).is_playing())
   }
@@ -226,6 +228,7 @@ pub fn Macros.next(edit self) -> Event<Command>? fails Problem {
 pub fn Macros.report(edit self, succeeded: Bool) fails Problem {
   spec before = (old self).position()
 
+  claim succeeds == (old self).is_report_due()
   claim if fails { identical(self, old self) }
 
   // A failure that no repetition is waiting for stops the run, right where it is.
@@ -275,7 +278,11 @@ pub fn position_text(position: [Place]) -> Text { outcome.position_text(position
 // Whether the run, if there is one, has no steps left to take. Its closing marker may still be due.
 pub spec fn Macros.has_stopped(self) -> Bool { @run is not some(run) or run.has_stopped() }
 
+pub spec fn Macros.is_report_due(self) -> Bool { @run is some(run) and run.is_report_due() }
+
 pub spec fn Macros.is_undo_group_open(self) -> Bool {
+  claim if result { @is_playing() }
+
   @run is some(run) and run.is_undo_group_open()
 }
 

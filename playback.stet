@@ -231,6 +231,8 @@ spec fn Playback.has_taken_step(self) -> Bool {
 
 pub spec fn Playback.has_stopped(self) -> Bool { @phase is :canceling | :closing(_) | :over }
 
+pub spec fn Playback.is_report_due(self) -> Bool { @phase is :awaiting_report | :canceling }
+
 pub spec fn Playback.is_undo_group_open(self) -> Bool { @phase is not (:starting | :over) }
 
 // A prompt's input was paid for with the prompt.
