@@ -34,6 +34,9 @@ pub type Macros<Command: Owned + Copy> {
   pub readonly recording: Recording<Command>? = none,
   run: Playback<Command>? = none,
 }
+  // A run is dropped when it's over. It shares the library, which the next edit would have to copy.
+  claim @run is not some(run) or not run.is_over()
+
   // Nothing that happens during a run gets into a recording.
   claim every pub method except [stop_recording, discard_recording] {
     if (old self).is_playing() { identical(@recording, old @recording) }
@@ -178,7 +181,7 @@ pub fn Macros.play(
 }
 
 // True from `play` until `next` has returned the run's last event.
-pub fn Macros.is_playing(self) -> Bool { @run is some(run) and not run.is_over() }
+pub fn Macros.is_playing(self) -> Bool { @run is not none }
 
 // True from a prompt until `resume` or `cancel`.
 pub fn Macros.is_paused(self) -> Bool { @run is some(run) and run.is_paused() }
@@ -221,7 +224,9 @@ pub fn Macros.next(edit self) -> Event<Command>? fails Problem {
   }
 
   edit run = try @run
-  run.next(edit @counters)
+  event = run.next(edit @counters)
+  if run.is_over() { @run = none }
+  event
 }
 
 // Says whether the command that `next` last returned worked. Each command needs one report.
@@ -261,7 +266,9 @@ pub fn Macros.resume(edit self, take input: Command? = none) fails Problem {
 pub fn Macros.cancel(edit self) {
   claim @has_stopped()
 
-  if edit @run is some(run) { run.cancel() }
+  edit run = @run else return
+  run.cancel()
+  if run.is_over() { @run = none }
 }
 
 // The step that's being carried out, or else the one that comes next. It's empty if there's
