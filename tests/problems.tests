@@ -1,0 +1,10 @@
+import macros { Problem }
+
+fn message(problem: Problem) -> Text { "{problem}" }
+
+test message {
+  :no_such_macro("m")     => `there's no macro named "m"`
+  :no_such_steps(2, 5, 3) => "2..5 isn't a range of the macro's steps, 0..3"
+  :counter_overflow("n")  => `the counter "n" would overflow`
+  :report_due             => "the last command hasn't been reported as a success or a failure"
+}
