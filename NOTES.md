@@ -30,3 +30,4 @@
 - Whatever the person does during a pause is inside the run's undo group, and isn't recorded.
 - Counters are shared by all macros, start at 0 and keep their values between runs. Nothing is rolled back when a run fails or is canceled.
 - A step that would overflow a 64-bit counter leaves it as it was, and stops the run, even inside a repetition until failure.
+- In words, a position of up to five places is shown in full, outermost first. A longer one shows its two outermost and two innermost places, and how many are between them.
