@@ -37,6 +37,18 @@ pub type Macros<Command: Owned + Copy> {
   // A run is dropped when it's over. It shares the library, which the next edit would have to copy.
   claim @run is not some(run) or not run.is_over()
 
+  // Each part of the state is changed only by the calls that are about it.
+  claim every pub method except [define, replace_steps, remove, stop_recording] {
+    identical(@library, old @library)
+  }
+
+  claim every pub method except [set_counter, add_to_counter, next] {
+    identical(@counters, old @counters)
+  }
+
+  claim every pub method except [play, next, report, resume, cancel] { identical(@run, old @run) }
+  claim every pub method { identical(@merge, old @merge) }
+
   // Nothing that happens during a run gets into a recording.
   claim every pub method except [stop_recording, discard_recording] {
     if (old self).is_playing() { identical(@recording, old @recording) }
@@ -59,6 +71,9 @@ pub type Macros<Command: Owned + Copy> {
 // `merge` is given two commands that were recorded one after the other. It returns one command that
 // does the work of both, or none to keep them apart.
 pub fn Macros.new(take merge: fn(Command, Command) -> Command? = never_merge) -> Macros<Command> {
+  claim result.recording is none and not result.is_playing()
+  claim every name: Text { result.steps_of(name) is none and result.counter(name) == 0 }
+
   Macros { library: Frozen.of(Map()), merge }
 }
 
@@ -88,6 +103,10 @@ pub fn Macros.replace_steps(edit self, name: Str, from: Int, to: Int, new_steps:
     @steps_of(name) is some(after) and identical(after, before[..from] + new_steps + before[to..])
   }
 
+  claim every other: Text {
+    other == name or identical(@steps_of(other), (old self).steps_of(other))
+  }
+
   current = @steps_of(name) else fail :no_such_macro(name)
   if not (0 <= from <= to <= current.size) { fail :no_such_steps(from, to, current.size) }
   @define(name, current[..from] + new_steps + current[to..])
@@ -95,6 +114,16 @@ pub fn Macros.replace_steps(edit self, name: Str, from: Int, to: Int, new_steps:
 
 // Removes a macro and returns its steps, or none if there's no such macro.
 pub fn Macros.remove(edit self, name: Str) -> List<Step<Command>>? {
+  claim match (old self).steps_of(name) {
+    some(before) => result is some(removed) and identical(removed[..], before)
+    none => result is none
+  }
+
+  claim @steps_of(name) is none
+  claim every other: Text {
+    other == name or identical(@steps_of(other), (old self).steps_of(other))
+  }
+
   @library.edit_value(library => library.swap_remove(name))
 }
 
@@ -111,6 +140,12 @@ pub fn Macros.start_recording(edit self, name: Str) fails Problem {
 pub fn Macros.stop_recording(edit self) fails Problem {
   claim fails == (old @recording is none)
   claim if old @recording is some(done) { identical(@steps_of(done.name), some(done.steps[..])) }
+  claim if fails { identical(self, old self) }
+  claim if old @recording is some(done) {
+    every other: Text {
+      other == done.name or identical(@steps_of(other), (old self).steps_of(other))
+    }
+  }
 
   Recording { name, steps } = @recording.take() else fail :not_recording
   @define(name, steps)
@@ -132,12 +167,25 @@ pub fn Macros.counter(self, name: Str) -> Int { @counters.get(name) }
 
 // Sets a counter now, and records that as a step.
 pub fn Macros.set_counter(edit self, name: Str, value: Int) {
+  claim @counter(name) == value
+  claim every other: Text {
+    other == name or @counter(other) == (old self).counter(other)
+  }
+
   @counters.set(name, value)
   @record_step(:set_counter(name, value))
 }
 
 // Adds to a counter now, and records that as a step.
 pub fn Macros.add_to_counter(edit self, name: Str, amount: Int) fails Problem {
+  spec sum = (old self).counter(name) + amount
+
+  claim succeeds == (Int.min_value() <= sum <= Int.max_value())
+  claim if fails { identical(self, old self) } else { @counter(name) == sum }
+  claim every other: Text {
+    other == name or @counter(other) == (old self).counter(other)
+  }
+
   @counters.add(name, amount) catch _ { fail :counter_overflow(name) }
   @record_step(:add_to_counter(name, amount))
 }

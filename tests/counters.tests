@@ -65,3 +65,44 @@ test "no counter changes after a cancellation" {
   macros.cancel()
   expect drain(edit macros) == `] canceled at "m" step 1` and macros.counter("n") == 0
 }
+
+test "each step changes the counter that it names, and no other" {
+  var macros = one_macro([
+    :set_counter("row", 7),
+    :set_counter("column", 20),
+    :add_to_counter("row", 1),
+    :add_to_counter("page", -3),
+  ])
+  macros.set_counter("n", 100)
+  expect play(edit macros, "m", :times(2)) == "[] finished"
+  expect ["row", "column", "page", "n"].map(name => macros.counter(name)) == [8, 20, -6, 100]
+}
+
+test "counters outlast recordings and edits, even during a run" {
+  var macros = one_macro(commands("a"))
+  macros.set_counter("n", 5)
+  macros.start_recording("new")
+  if each(true, false) { macros.play("m") }
+  macros.define("other", [])
+  macros.replace_steps("other", 0, 0, commands("b"))
+  _ = macros.remove("other")
+  _ = macros.remove("missing")
+  if each(true, false) { macros.stop_recording() } else { macros.discard_recording() }
+  macros.cancel()
+  expect macros.counter("n") == 5
+}
+
+test "a counter can be changed while a command is under way, or at a prompt" {
+  var macros = one_macro([:command('a'), :add_to_counter("n", 1), :prompt("?"), :command('b')])
+  macros.play("m")
+  expect macros.next() == :begin_undo_group and macros.next() == :command('a')
+  macros.set_counter("n", 10)
+  macros.add_to_counter("n", 100)
+  macros.report(succeeded: true)
+  expect drain(edit macros) == "<?>" and macros.counter("n") == 111
+
+  macros.set_counter("n", 20)
+  macros.add_to_counter("n", 200)
+  macros.resume()
+  expect drain(edit macros) == "b] finished" and macros.counter("n") == 220
+}
