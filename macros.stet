@@ -48,6 +48,16 @@ pub type Macros<Command: Owned + Copy> {
 
   claim every pub method except [play, next, report, resume, cancel] { identical(@run, old @run) }
   claim every pub method { identical(@merge, old @merge) }
+  claim every pub method except [
+    start_recording,
+    stop_recording,
+    discard_recording,
+    record,
+    record_prompt,
+    set_counter,
+    add_to_counter,
+    play,
+  ] { identical(@recording, old @recording) }
 
   // Nothing that happens during a run gets into a recording.
   claim every pub method except [stop_recording, discard_recording] {
@@ -71,7 +81,7 @@ pub type Macros<Command: Owned + Copy> {
 // `merge` is given two commands that were recorded one after the other. It returns one command that
 // does the work of both, or none to keep them apart.
 pub fn Macros.new(take merge: fn(Command, Command) -> Command? = never_merge) -> Macros<Command> {
-  claim result.recording is none and not result.is_playing()
+  claim result.recording is none and not result.is_playing() and identical(result.merge, old merge)
   claim every name: Text { result.steps_of(name) is none and result.counter(name) == 0 }
 
   Macros { library: Frozen.of(Map()), merge }
@@ -129,6 +139,13 @@ pub fn Macros.remove(edit self, name: Str) -> List<Step<Command>>? {
 
 // A macro that already has this name is kept, and can be played, until the recording is saved.
 pub fn Macros.start_recording(edit self, name: Str) fails Problem {
+  claim succeeds == (old @recording is none and not (old self).is_playing())
+  claim if fails {
+    identical(self, old self)
+  } else {
+    @recording is some(started) and started.name == name and started.steps.is_empty()
+  }
+
   if @recording is not none { fail :already_recording }
 
   // The recording would look as if it had begun, but would leave out the rest of the run.
@@ -139,6 +156,7 @@ pub fn Macros.start_recording(edit self, name: Str) fails Problem {
 // Ends the recording, and saves it under its name.
 pub fn Macros.stop_recording(edit self) fails Problem {
   claim fails == (old @recording is none)
+  claim @recording is none
   claim if old @recording is some(done) { identical(@steps_of(done.name), some(done.steps[..])) }
   claim if fails { identical(self, old self) }
   claim if old @recording is some(done) {
@@ -152,15 +170,37 @@ pub fn Macros.stop_recording(edit self) fails Problem {
 }
 
 // Ends the recording, if there is one, without saving it.
-pub fn Macros.discard_recording(edit self) { @recording = none }
+pub fn Macros.discard_recording(edit self) {
+  claim @recording is none
+
+  @recording = none
+}
 
 // Notes a command that has just worked. It's ignored if nothing is being recorded, or if a macro is
 // playing, so every command can be passed here, wherever it came from.
-pub fn Macros.record(edit self, take command: Command) { @record_step(:command(command)) }
+pub fn Macros.record(edit self, take command: Command) {
+  // It goes at the end, by itself unless the caller's rule merges it with the command before it.
+  claim if not @is_playing()
+      and old @recording is some(before)
+      and before.steps.last() is some(:command(earlier))
+      and @merge(earlier, old command) is some(merged) {
+    @recording is some(after)
+      and after.name == before.name
+      and identical(after.steps, before.steps[..before.steps.size - 1] + [Step.command(merged)])
+  } else {
+    @has_noted(:command(old command), since: old self)
+  }
+
+  @record_step(:command(command))
+}
 
 // Marks a place where playback will pause for input. Whatever is typed for it now shouldn't be
 // passed to `record`, or it will be repeated as well.
-pub fn Macros.record_prompt(edit self, label: Str) { @record_step(:prompt(label)) }
+pub fn Macros.record_prompt(edit self, label: Str) {
+  claim @has_noted(:prompt(label), since: old self)
+
+  @record_step(:prompt(label))
+}
 
 // A command can read a counter as it's carried out, for example to number a list. Each starts at 0.
 pub fn Macros.counter(self, name: Str) -> Int { @counters.get(name) }
@@ -171,6 +211,8 @@ pub fn Macros.set_counter(edit self, name: Str, value: Int) {
   claim every other: Text {
     other == name or @counter(other) == (old self).counter(other)
   }
+
+  claim @has_noted(:set_counter(name, value), since: old self)
 
   @counters.set(name, value)
   @record_step(:set_counter(name, value))
@@ -185,6 +227,8 @@ pub fn Macros.add_to_counter(edit self, name: Str, amount: Int) fails Problem {
   claim every other: Text {
     other == name or @counter(other) == (old self).counter(other)
   }
+
+  claim if succeeds { @has_noted(:add_to_counter(name, amount), since: old self) }
 
   @counters.add(name, amount) catch _ { fail :counter_overflow(name) }
   @record_step(:add_to_counter(name, amount))
@@ -217,10 +261,7 @@ pub fn Macros.play(
     @is_playing() and @commands_left() == step_budget
   }
 
-  claim if succeeds and old @recording is some(before) {
-    @recording is some(after)
-      and identical(after.steps, before.steps + [Step<Command>.call(name, repeat)])
-  }
+  claim if succeeds { @has_noted(:call(name, repeat), since: old self) }
 
   if @is_playing() { fail :already_playing }
   if not @library.has(name) { fail :no_such_macro(name) }
@@ -329,6 +370,18 @@ pub fn Macros.position(self) -> [Place] {
 pub fn position_text(position: [Place]) -> Text { outcome.position_text(position) }
 
 // The claims are written in terms of these definitions.
+
+// Whether the recording has gained just this step, at its end. If there was no recording, or a
+// macro was playing, it has to have gained nothing.
+pub spec fn Macros.has_noted(self, step: Step<Command>, since: Macros<Command>) -> Bool {
+  if since.recording is some(before) and not since.is_playing() {
+    @recording is some(after)
+      and after.name == before.name
+      and identical(after.steps, before.steps + [step])
+  } else {
+    identical(@recording, since.recording)
+  }
+}
 
 // Whether the run, if there is one, has no steps left to take. Its closing marker may still be due.
 pub spec fn Macros.has_stopped(self) -> Bool { @run is not some(run) or run.has_stopped() }

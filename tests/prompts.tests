@@ -52,3 +52,11 @@ test "a recording gets its own prompts, and nothing from the pauses of a macro t
   macros.stop_recording()
   expect macros.steps_of("new") == prompt("title") + call("m")
 }
+
+test "prompts that are recorded in a row are all kept, even if they're alike" {
+  var macros = Macros<Char>.new()
+  macros.start_recording("m")
+  for label in ["first", "last", "last"] { macros.record_prompt(label) }
+  macros.stop_recording()
+  expect macros.steps_of("m") == prompt("first") + prompt("last") + prompt("last")
+}
