@@ -10,6 +10,7 @@ import ./counters { Counters }
 import ./outcome
 import ./playback { Playback }
 import ./problem
+import ./script
 import ./steps { Library }
 
 pub type Ending = outcome.Ending
@@ -18,6 +19,7 @@ pub type Outcome = outcome.Outcome
 pub type Place = outcome.Place
 pub type Problem = problem.Problem
 pub type Repeat = steps.Repeat
+pub type Script<Command: Owned> = script.Script<Command>
 pub type Step<Command: Owned> = steps.Step<Command>
 
 // Enough for a short macro on each line of a long file, and soon reached by an endless one.
@@ -58,6 +60,15 @@ pub type Macros<Command: Owned + Copy> {
     add_to_counter,
     play,
   ] { identical(@recording, old @recording) }
+
+  // A run keeps to the macros that it began with, and only `next` spends its budget.
+  claim every pub method {
+    if (old self).is_playing() and @is_playing() { identical(@script(), (old self).script()) }
+  }
+
+  claim every pub method except [play, next] {
+    if @is_playing() { @steps_left() == (old self).steps_left() }
+  }
 
   // Nothing that happens during a run gets into a recording.
   claim every pub method except [stop_recording, discard_recording] {
@@ -263,6 +274,14 @@ pub fn Macros.play(
 
   claim if succeeds { @has_noted(:call(name, repeat), since: old self) }
 
+  // All of its passes are ahead of it.
+  claim if succeeds {
+    identical(@script(), Script { library: @library, step_budget })
+      and @ahead() == @script().passes([], name, repeat, 0)
+      and @steps_left() == step_budget
+      and @is_starting()
+  }
+
   if @is_playing() { fail :already_playing }
   if not @library.has(name) { fail :no_such_macro(name) }
   @record_step(:call(name, repeat))
@@ -340,12 +359,36 @@ pub fn Macros.report(edit self, succeeded: Bool) fails Problem {
     }
   }
 
+  // A success crosses off that one step.
+  claim if succeeds and (old self).ending() is none and succeeded {
+    @goes_on_with((old self).ahead()[1..])
+  }
+
+  // After a failure that a call was waiting for, the run goes on as if that call had finished.
+  claim if succeeds and (old self).ending() is none and not succeeded {
+    match before.find_last_where(place => place.repeat is :until_failure) {
+      none => @stops_as(:failed, before)
+      some(0) => @stops_as(:repeated_until_failure, before)
+      some(depth) => @goes_on_with(@script().after(before[..depth]))
+    }
+  }
+
+  // A report doesn't undo a cancellation.
+  claim if succeeds and (old self).ending() is some(ending) { @stops_as(ending, before) }
+
   edit run = @run else fail :no_report_due
   run.report(succeeded)
 }
 
 // Goes on from a prompt. If there's input, `next` returns it as the command for that step.
 pub fn Macros.resume(edit self, take input: Command? = none) fails Problem {
+  claim succeeds == (old self).is_paused()
+  claim if fails { identical(self, old self) }
+  claim if succeeds and old input is none { @goes_on_with((old self).ahead()[1..]) }
+  claim if succeeds and old input is not none {
+    identical(@input(), old input) and @position() == (old self).position()
+  }
+
   edit run = @run else fail :not_paused
   run.resume(input)
 }
@@ -354,6 +397,14 @@ pub fn Macros.resume(edit self, take input: Command? = none) fails Problem {
 // then gives only the marker that closes the undo group, if one was opened.
 pub fn Macros.cancel(edit self) {
   claim @has_stopped()
+  claim @is_report_due() == (old self).is_report_due()
+  claim if (old self).has_stopped() {
+    identical(self, old self)
+  } else if (old self).is_starting() {
+    not @is_playing()
+  } else {
+    @ending() == :canceled and @position() == (old self).position()
+  }
 
   edit run = @run else return
   run.cancel()
@@ -397,4 +448,45 @@ pub spec fn Macros.is_undo_group_open(self) -> Bool {
 // The most commands that the run can still issue.
 pub spec fn Macros.commands_left(self) -> Int {
   if @run is some(run) { run.commands_left() } else { 0 }
+}
+
+pub spec fn Macros.script(self) -> Script<Command> {
+  if @run is some(run) { run.script() } else { Script { library: @library, step_budget: 0 } }
+}
+
+// The current step and all those that would follow it if nothing failed, as script.stet writes them
+// out.
+pub spec fn Macros.ahead(self) -> [[Place]] {
+  claim @position() == (result.first() else [])
+
+  if @run is some(run) { run.ahead() } else { [] }
+}
+
+pub spec fn Macros.steps_left(self) -> Int {
+  if @run is some(run) { run.steps_left() } else { 0 }
+}
+
+// The answer to a prompt, until it's been issued.
+pub spec fn Macros.input(self) -> Command? { (try @run).input() }
+
+// How the run ended, until its closing marker has been taken.
+pub spec fn Macros.ending(self) -> Ending? { (try @run).ending() }
+
+pub spec fn Macros.is_starting(self) -> Bool { @is_playing() and not @is_undo_group_open() }
+
+// Whether the run is free to take its current step.
+pub spec fn Macros.is_ready(self) -> Bool {
+  @is_undo_group_open()
+    and not (@has_stopped() or @is_paused() or @is_report_due())
+    and @input() is none
+}
+
+// Whether just these steps are left. If there are none, the run has to have finished.
+pub spec fn Macros.goes_on_with(self, rest: [[Place]]) -> Bool {
+  @ahead() == rest and if rest.is_empty() { @stops_as(:finished, []) } else { @is_ready() }
+}
+
+// Whether all that's left is the closing marker, with this outcome.
+pub spec fn Macros.stops_as(self, ending: Ending, position: [Place]) -> Bool {
+  @ending() == ending and @position() == position and not @is_report_due()
 }

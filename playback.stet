@@ -3,6 +3,7 @@
 import ./counters { Counters }
 import ./outcome { Ending, Outcome, Place }
 import ./problem { Problem }
+import ./script { Script }
 import ./steps { Library, Repeat }
 
 // What the caller should do next.
@@ -49,6 +50,15 @@ pub type Playback<Command: Owned + Copy> {
     }
   }
 
+  // So does each call.
+  claim @position.size
+    <= @steps_taken + if @phase is :starting | :ready | :closing(_) { 1 } else { 0 }
+
+  // A run only waits for the caller at a command or a prompt.
+  claim if @phase is :paused | :answered(_) | :awaiting_report {
+    @script().step_at(@position) is some(:command(_) | :prompt(_))
+  }
+
 pub fn Playback.new(
   take library: Frozen<Library<Command>>,
   name: Str,
@@ -56,6 +66,8 @@ pub fn Playback.new(
   step_budget: Size,
 ) -> Playback<Command> {
   require library.has(name)
+
+  claim result.ahead() == result.script().passes([], name, repeat, 0)
 
   first = Place { macro_name: name, step: 0, pass: 0, repeat }
   position: List<Place> = if repeat is :times(0) { [] } else { [first] }
@@ -138,7 +150,7 @@ fn Playback.take_step(edit self, edit counters: Counters) -> Event<Command>? {
 }
 
 fn Playback.call(edit self, name: Str, repeat: Repeat) {
-  proved require @has_taken_step()
+  proved require @has_taken_step() and @phase is :ready
 
   if not @library.has(name) {
     @phase = :closing(:missing_macro(name))
@@ -184,6 +196,7 @@ fn Playback.end_repetition(edit self) {
     none => @phase = :closing(:failed)
     some(0) => @phase = :closing(:repeated_until_failure)
     some(depth) => {
+      @phase = :ready
       @position.truncate(depth)
       @advance()
     }
@@ -194,9 +207,12 @@ fn Playback.end_repetition(edit self) {
 fn Playback.advance(edit self) {
   proved require @has_taken_step()
 
+  claim @ahead() == (old self).script().after(old @position)
+
   @phase = :ready
   while not @position.is_empty() {
     decreases @position.size
+    invariant @script().after(@position) == @script().after(old @position)
 
     edit place = @position[@position.size - 1]
     if place.step + 1 < @library[place.macro_name].size {
@@ -226,6 +242,7 @@ fn has_another_pass(place: Place) -> Bool {
 // Whether there's a current step, and it has been paid for from the budget.
 spec fn Playback.has_taken_step(self) -> Bool {
   @phase is :ready | :paused | :awaiting_report
+    and @position.size <= @steps_taken
     and every place in @position { place.pass < @steps_taken }
 }
 
@@ -240,4 +257,27 @@ pub spec fn Playback.commands_left(self) -> Int {
   claim result >= 0
 
   @step_budget - @steps_taken + if @phase is :paused | :answered(_) { 1 } else { 0 }
+}
+
+pub spec fn Playback.script(self) -> Script<Command> {
+  Script { library: @library, step_budget: @step_budget }
+}
+
+// The current step, and all those that follow it.
+pub spec fn Playback.ahead(self) -> [[Place]] {
+  if @position.is_empty() { [] } else { @script().step(@position) + @script().after(@position) }
+}
+
+pub spec fn Playback.steps_left(self) -> Int { @step_budget - @steps_taken }
+
+pub spec fn Playback.input(self) -> Command? {
+  if @phase is :answered(input) { input } else { none }
+}
+
+pub spec fn Playback.ending(self) -> Ending? {
+  match @phase {
+    :canceling => :canceled
+    :closing(ending) => ending
+    else => none
+  }
 }

@@ -1,0 +1,76 @@
+// What a run is meant to do, for the claims to compare playback with. None of this is built.
+//
+// A run is written out in full, as the position of each step that it would take if nothing failed.
+// Playback has to work through that list from the top.
+
+import ./outcome { Place }
+import ./steps { Library, Repeat, Step }
+
+// The macros as they were when a run began, and the most steps that it may take.
+pub spec data Script<Command: Owned> { library: Library<Command>, step_budget: Size }
+
+// Writes out a repetition from this pass on: each pass in turn.
+pub spec fn Script.passes(
+  self,
+  callers: [Place],
+  name: Str,
+  repeat: Repeat,
+  pass: Int,
+) -> [[Place]] {
+  decreases (@depth_left(callers), 2, @pass_count(repeat) - pass)
+
+  if not (0 <= pass < @pass_count(repeat)) or @depth_left(callers) == 0 { return [] }
+  @steps(callers, Place { macro_name: name, step: 0, pass, repeat }, 0)
+    + @passes(callers, name, repeat, pass + 1)
+}
+
+// Writes out the pass that this place is in, from this step on: each step in turn.
+pub spec fn Script.steps(self, callers: [Place], place: Place, step: Int) -> [[Place]] {
+  decreases (@depth_left(callers), 1, @step_count(place.macro_name) - step)
+
+  if not (0 <= step < @step_count(place.macro_name)) or @depth_left(callers) == 0 { return [] }
+  @step(callers + [Place { ..place, step }]) + @steps(callers, place, step + 1)
+}
+
+// Writes out one step. A call is followed by all that it plays.
+pub spec fn Script.step(self, position: [Place]) -> [[Place]] {
+  decreases (@depth_left(position), 3, 0)
+
+  if @step_at(position) is some(:call(name, repeat)) {
+    [position] + @passes(position, name, repeat, 0)
+  } else {
+    [position]
+  }
+}
+
+// Writes out all that follows a step: the rest of its pass, the other passes, and then all that
+// follows the call that it's in.
+pub spec fn Script.after(self, position: [Place]) -> [[Place]] {
+  decreases position.size
+
+  place = position.last() else return []
+  callers = position[..position.size - 1]
+  @steps(callers, place, place.step + 1)
+    + @passes(callers, place.macro_name, place.repeat, place.pass + 1)
+    + @after(callers)
+}
+
+pub spec fn Script.step_at(self, position: [Place]) -> Step<Command>? {
+  place = try position.last()
+  (try @library.get(place.macro_name)).get(place.step)
+}
+
+// A pass through an empty macro is one step that does nothing.
+spec fn Script.step_count(self, name: Str) -> Int {
+  if @library.get(name) is some(steps) { max(steps.size, 1) } else { 0 }
+}
+
+// Endless passes and endless calls are only written out until they're past the budget.
+spec fn Script.pass_count(self, repeat: Repeat) -> Int {
+  match repeat {
+    :times(count) => count
+    :until_failure => @step_budget + 1
+  }
+}
+
+spec fn Script.depth_left(self, callers: [Place]) -> Int { max(@step_budget + 1 - callers.size, 0) }
