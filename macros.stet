@@ -18,6 +18,7 @@ pub type Event<Command: Owned> = playback.Event<Command>
 pub type Outcome = outcome.Outcome
 pub type Place = outcome.Place
 pub type Problem = problem.Problem
+pub type Progress = script.Progress
 pub type Repeat = steps.Repeat
 pub type Script<Command: Owned> = script.Script<Command>
 pub type Step<Command: Owned> = steps.Step<Command>
@@ -298,6 +299,7 @@ pub fn Macros.is_paused(self) -> Bool { @run is some(run) and run.is_paused() }
 // command hasn't been reported.
 pub fn Macros.next(edit self) -> Event<Command>? fails Problem {
   spec was_open = (old self).is_undo_group_open()
+  spec stop = (old self).script().run_unattended((old self).progress())
 
   claim fails == (old self).is_report_due()
   claim if fails { identical(self, old self) }
@@ -329,6 +331,42 @@ pub fn Macros.next(edit self) -> Event<Command>? fails Problem {
   claim if succeeds and result is some(:prompt(_)) { @is_paused() }
   claim if (old self).has_stopped() {
     identical(@counters, old @counters) and (fails or result is none | some(:end_undo_group(_)))
+  }
+
+  // The opening marker takes no step.
+  claim if (old self).is_starting() {
+    succeeds
+      and result is some(:begin_undo_group)
+      and identical(@progress(), (old self).progress())
+      and @goes_on_with((old self).ahead())
+  }
+
+  // Calls and counter steps are taken in order, up to the first step that needs the caller. That
+  // one is issued just as it was stored, unless the run has to end first.
+  claim if (old self).is_ready() {
+    succeeds and identical(@progress().counters, stop.counters) and match result {
+      some(:command(command)) => @has_issued(:command(command), stop)
+      some(:prompt(label)) => @has_issued(:prompt(label), stop)
+      some(:end_undo_group(outcome)) => (old self).script().ending_at(stop) == outcome.ending
+        and outcome.position == (stop.ahead.first() else [])
+      else => false
+    }
+  }
+
+  // A prompt's answer is issued as part of the same step.
+  claim if (old self).input() is some(input) {
+    succeeds
+      and result is some(:command(command))
+      and identical(command, input)
+      and identical(@progress(), (old self).progress())
+      and not @has_stopped()
+  }
+
+  // A run that has ended says how and where.
+  claim if succeeds and (old self).ending() is some(ending) {
+    result is some(:end_undo_group(outcome))
+      and outcome.ending == ending
+      and outcome.position == (old self).position()
   }
 
   edit run = try @run
@@ -489,4 +527,18 @@ pub spec fn Macros.goes_on_with(self, rest: [[Place]]) -> Bool {
 // Whether all that's left is the closing marker, with this outcome.
 pub spec fn Macros.stops_as(self, ending: Ending, position: [Place]) -> Bool {
   @ending() == ending and @position() == position and not @is_report_due()
+}
+
+pub spec fn Macros.progress(self) -> Progress {
+  claim every name: Text { @counter(name) == (result.counters.get(name) else 0) }
+
+  Progress { ahead: @ahead(), steps_left: @steps_left(), counters: @counters.all() }
+}
+
+// Whether this is the step at the top of `stop`, and it's now under way and has been paid for.
+pub spec fn Macros.has_issued(self, step: Step<Command>, stop: Progress) -> Bool {
+  @ahead() == stop.ahead
+    and identical(@script().step_at(@position()), some(step))
+    and @steps_left() == stop.steps_left - 1
+    and not @has_stopped()
 }

@@ -3,7 +3,7 @@
 import ./counters { Counters }
 import ./outcome { Ending, Outcome, Place }
 import ./problem { Problem }
-import ./script { Script }
+import ./script { Progress, Script }
 import ./steps { Library, Repeat }
 
 // What the caller should do next.
@@ -79,6 +79,8 @@ pub fn Playback.is_over(self) -> Bool { @phase is :over }
 pub fn Playback.is_paused(self) -> Bool { @phase is :paused }
 
 pub fn Playback.next(edit self, edit counters: Counters) -> Event<Command>? fails Problem {
+  spec stop = @script().run_unattended(@progress(counters))
+
   loop {
     decreases (@step_budget - @steps_taken, if @phase is :ready { 1 } else { 0 })
     invariant if old @phase is :ready {
@@ -86,6 +88,8 @@ pub fn Playback.next(edit self, edit counters: Counters) -> Event<Command>? fail
     } else {
       identical(self, old self) and identical(counters, old counters)
     }
+
+    invariant if old @phase is :ready { @is_bound_for(stop, counters) }
 
     match @phase {
       :starting => {
@@ -113,11 +117,35 @@ pub fn Playback.next(edit self, edit counters: Counters) -> Event<Command>? fail
 fn Playback.take_step(edit self, edit counters: Counters) -> Event<Command>? {
   proved require @phase is :ready
 
+  spec before = (old self).progress(old counters)
+  spec after = (old self).script().take_unattended(before)
+
+  claim identical(@script(), (old self).script())
+
+  // It takes the step by itself if it can.
+  claim if after is some(later) { result is none and identical(@progress(counters), later) }
+  claim if after is some(later) {
+    if later.ahead.is_empty() { @phase is :closing(:finished) } else { @phase is :ready }
+  }
+
+  // Otherwise the run stays at that step, and either ends or needs the caller.
+  claim if after is none {
+    @position == old @position and identical(counters, old counters)
+  }
+
+  claim if after is none {
+    match @script().ending_at(before) {
+      some(ending) => result is none and @phase is :closing(actual) and actual == ending
+      none => result is not none
+    }
+  }
+
   if @steps_taken >= @step_budget {
     @phase = :closing(:out_of_steps(@step_budget))
     return none
   }
 
+  prove @ahead()[0] == @position
   @steps_taken += 1
   place = @position[@position.size - 1]
   match @library[place.macro_name].get(place.step) {
@@ -151,6 +179,11 @@ fn Playback.take_step(edit self, edit counters: Counters) -> Event<Command>? {
 
 fn Playback.call(edit self, name: Str, repeat: Repeat) {
   proved require @has_taken_step() and @phase is :ready
+  proved require @script().step_at(@position) is some(:call(called, how))
+    and called == name
+    and how == repeat
+
+  claim if @library.has(name) { @ahead() == (old self).ahead()[1..] }
 
   if not @library.has(name) {
     @phase = :closing(:missing_macro(name))
@@ -279,5 +312,20 @@ pub spec fn Playback.ending(self) -> Ending? {
     :canceling => :canceled
     :closing(ending) => ending
     else => none
+  }
+}
+
+pub spec fn Playback.progress(self, counters: Counters) -> Progress {
+  Progress { ahead: @ahead(), steps_left: @steps_left(), counters: counters.all() }
+}
+
+// Whether the run will get to this stop by itself, or has already ended there.
+spec fn Playback.is_bound_for(self, stop: Progress, counters: Counters) -> Bool {
+  if @phase is :closing(ending) {
+    identical(counters.all(), stop.counters)
+      and @position == (stop.ahead.first() else [])
+      and @script().ending_at(stop) == ending
+  } else {
+    identical(@script().run_unattended(@progress(counters)), stop)
   }
 }

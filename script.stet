@@ -3,7 +3,7 @@
 // A run is written out in full, as the position of each step that it would take if nothing failed.
 // Playback has to work through that list from the top.
 
-import ./outcome { Place }
+import ./outcome { Ending, Place }
 import ./steps { Library, Repeat, Step }
 
 // The macros as they were when a run began, and the most steps that it may take.
@@ -74,3 +74,45 @@ spec fn Script.pass_count(self, repeat: Repeat) -> Int {
 }
 
 spec fn Script.depth_left(self, callers: [Place]) -> Int { max(@step_budget + 1 - callers.size, 0) }
+
+// How far a run has got.
+pub spec data Progress { ahead: [[Place]], steps_left: Int, counters: SpecMap<Text, Int> }
+
+// Takes steps from the top, for as long as they can be taken without the caller.
+pub spec fn Script.run_unattended(self, now: Progress) -> Progress {
+  opaque
+
+  decreases now.ahead.size
+
+  if @take_unattended(now) is some(later) { @run_unattended(later) } else { now }
+}
+
+// Takes the top step, or returns none if it needs the caller or can't be taken.
+pub spec fn Script.take_unattended(self, now: Progress) -> Progress? {
+  if now.ahead.is_empty() or now.steps_left <= 0 { return none }
+  var counters = now.counters
+  match @step_at(now.ahead[0]) {
+    some(:command(_) | :prompt(_)) => return none
+    some(:call(name, _)) => if not @library.has(name) { return none }
+    some(:set_counter(name, value)) => counters = counters.with_entry(name, value)
+    some(:add_to_counter(name, amount)) => {
+      sum = (counters.get(name) else 0) + amount
+      if not (Int.min_value() <= sum <= Int.max_value()) { return none }
+      counters = counters.with_entry(name, sum)
+    }
+    none => {}
+  }
+
+  Progress { ahead: now.ahead[1..], steps_left: now.steps_left - 1, counters }
+}
+
+// How a run has to end when `run_unattended` can go no further, or none if it needs the caller.
+pub spec fn Script.ending_at(self, stop: Progress) -> Ending? {
+  position = stop.ahead.first() else return :finished
+  if stop.steps_left <= 0 { return :out_of_steps(@step_budget) }
+  match @step_at(position) {
+    some(:call(name, _)) => :missing_macro(name)
+    some(:add_to_counter(name, _)) => :counter_overflow(name)
+    else => none
+  }
+}
