@@ -2,10 +2,42 @@
 //
 // The claims in macros.stet compare each call with script.stet, and would share a mistake there.
 // These say what the person gets in the end, without positions or a script.
+part proofs/proved
+
 import ./macros { Macros, Outcome, Place, Progress, Repeat, Script, Step }
 import ./steps { Library }
 
 pub data Run { commands: List<Int>, outcome: Outcome }
+
+// A macro does what I did, in the order that I did it, as many times as I asked.
+pub fn record_and_replay(commands: [Int], times: Size, step_budget: Size) -> Run {
+  require times * max(commands.size, 1) <= step_budget
+
+  claim succeeds
+    and result.outcome.ending is :finished
+    and result.commands == repeated(commands, times)
+
+  var macros = Macros<Int>.new()
+  macros.start_recording("m")
+  for done, command in commands {
+    invariant not macros.is_playing()
+    invariant macros.recording is some(recording)
+      and recording.name == "m"
+      and are_just(recording.steps, commands[..done])
+
+    macros.record(command)
+  }
+
+  macros.stop_recording()
+  proof plain_steps_hold(
+    macros.script().library,
+    macros.script().library["m"],
+    commands,
+    step_budget,
+    step_budget + 1,
+  )
+  play_through(macros, "m", times, step_budget)
+}
 
 // Plays a macro to its end, as a caller whose commands all work and who leaves prompts unanswered.
 pub fn play_through(take macros: Macros<Int>, name: Str, times: Size, step_budget: Size) -> Run {
@@ -14,19 +46,31 @@ pub fn play_through(take macros: Macros<Int>, name: Str, times: Size, step_budge
   spec library = (old macros).script().library
   spec wanted = commands_of(library, :call(name, :times(times)), step_budget + 1, step_budget + 1)
 
+  claim never panics
+  claim terminates
+
   // No command is added, left out or moved, at any depth of calls and repeats.
   claim succeeds and result.commands.is_prefix_of(wanted)
   claim if succeeds and result.outcome.ending is :finished { result.commands == wanted }
+
+  // A macro that's only commands isn't cut off while its budget lasts.
+  spec should_finish = library[name].all(step => step is :command(_))
+    and times * max(library[name].size, 1) <= step_budget
+  claim if succeeds and should_finish { result.outcome.ending is :finished }
 
   var commands = List<Int>()
   macros.play(name, :times(times), step_budget)
   spec script = macros.script()
   proof passes_hold(script, [], name, :times(times), 0)
+  proof if should_finish { plain_passes(script, name, times, 0) }
   _ = macros.next()
   loop {
+    decreases macros.ahead().size
     invariant identical(macros.script(), script) and macros.goes_on_with(macros.ahead())
     invariant commands + commands_at(script, macros.ahead()) == wanted
+    invariant if should_finish { can_finish(script, macros.progress()) }
 
+    proof if should_finish { still_can_finish(script, macros.progress()) }
     proof unattended_steps_are_no_commands(script, macros.progress())
     match macros.next() {
       some(:command(command)) => {
@@ -40,7 +84,8 @@ pub fn play_through(take macros: Macros<Int>, name: Str, times: Size, step_budge
   }
 }
 
-// The commands that a step stands for, with calls followed this deep.
+// The commands that a step stands for, with calls followed this deep, and with `endless` passes for
+// a repetition until failure. The law puts both limits out of the budget's reach.
 spec fn commands_of(library: Library<Int>, step: Step<Int>, depth: Int, endless: Int) -> [Int] {
   decreases depth
 
@@ -56,85 +101,4 @@ spec fn commands_of(library: Library<Int>, step: Step<Int>, depth: Int, endless:
 
 spec fn repeated(commands: [Int], times: Int) -> [Int] {
   if times <= 0 { [] } else { commands + repeated(commands, times - 1) }
-}
-
-spec fn commands_at(script: Script<Int>, positions: [[Place]]) -> [Int] {
-  first = positions.first() else return []
-  rest = commands_at(script, positions[1..])
-  if script.step_at(first) is some(:command(command)) { [command] + rest } else { rest }
-}
-
-proof fn commands_at_join(script: Script<Int>, a: [[Place]], b: [[Place]]) {
-  claim commands_at(script, a + b) == commands_at(script, a) + commands_at(script, b)
-}
-
-proof fn unattended_steps_are_no_commands(script: Script<Int>, now: Progress) {
-  decreases now.ahead.size
-
-  claim commands_at(script, script.run_unattended(now).ahead) == commands_at(script, now.ahead)
-
-  if script.take_unattended(now) is some(later) { unattended_steps_are_no_commands(script, later) }
-}
-
-spec fn body_of(script: Script<Int>, callers: [Place], steps: [Step<Int>]) -> [Int] {
-  steps.flat_map(
-    inner => commands_of(
-      script.library,
-      inner,
-      script.depth_left(callers) - 1,
-      script.step_budget + 1,
-    )
-  )
-}
-
-proof fn passes_hold(script: Script<Int>, callers: [Place], name: Str, repeat: Repeat, pass: Int) {
-  decreases (script.depth_left(callers), 2, script.pass_count(repeat) - pass)
-  require pass >= 0
-
-  claim commands_at(script, script.passes(callers, name, repeat, pass))
-    == if script.depth_left(callers) > 0 and script.library.has(name) {
-      repeated(body_of(script, callers, script.library[name]), script.pass_count(repeat) - pass)
-    } else {
-      []
-    }
-
-  if pass < script.pass_count(repeat) and script.depth_left(callers) > 0 {
-    place = Place { macro_name: name, step: 0, pass, repeat }
-    if script.library.has(name) { steps_hold(script, callers, place, 0) }
-    passes_hold(script, callers, name, repeat, pass + 1)
-    commands_at_join(
-      script,
-      script.steps(callers, place, 0),
-      script.passes(callers, name, repeat, pass + 1),
-    )
-  }
-}
-
-proof fn steps_hold(script: Script<Int>, callers: [Place], place: Place, step: Int) {
-  decreases (script.depth_left(callers), 1, script.step_count(place.macro_name) - step)
-  require script.depth_left(callers) > 0 and script.library.has(place.macro_name)
-  require 0 <= step <= script.library[place.macro_name].size
-
-  claim commands_at(script, script.steps(callers, place, step))
-    == body_of(script, callers, script.library[place.macro_name][step..])
-
-  steps = script.library[place.macro_name]
-  if step < steps.size {
-    position = callers + [Place { ..place, step }]
-    prove identical(script.step_at(position), some(steps[step]))
-    if steps[step] is :call(name, repeat) {
-      passes_hold(script, position, name, repeat, 0)
-      commands_at_join(script, [position], script.passes(position, name, repeat, 0))
-    }
-
-    prove commands_at(script, script.step(position)) == commands_of(
-      script.library,
-      steps[step],
-      script.depth_left(position),
-      script.step_budget + 1,
-    )
-    steps_hold(script, callers, place, step + 1)
-    commands_at_join(script, script.step(position), script.steps(callers, place, step + 1))
-    prove identical(steps[step..], [steps[step]] + steps[step + 1..])
-  }
 }

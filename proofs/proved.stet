@@ -1,0 +1,161 @@
+// The lemmas behind the laws in proved.stet.
+part of proved
+
+// The commands that are at these positions.
+spec fn commands_at(script: Script<Int>, positions: [[Place]]) -> [Int] {
+  first = positions.first() else return []
+  rest = commands_at(script, positions[1..])
+  if script.step_at(first) is some(:command(command)) { [command] + rest } else { rest }
+}
+
+proof fn commands_at_join(script: Script<Int>, a: [[Place]], b: [[Place]]) {
+  claim commands_at(script, a + b) == commands_at(script, a) + commands_at(script, b)
+}
+
+proof fn unattended_steps_are_no_commands(script: Script<Int>, now: Progress) {
+  decreases now.ahead.size
+
+  claim commands_at(script, script.run_unattended(now).ahead) == commands_at(script, now.ahead)
+  claim script.run_unattended(now).ahead.size <= now.ahead.size
+
+  if script.take_unattended(now) is some(later) { unattended_steps_are_no_commands(script, later) }
+}
+
+// The commands of one pass through these steps.
+spec fn body_of(script: Script<Int>, callers: [Place], steps: [Step<Int>]) -> [Int] {
+  steps.flat_map(
+    inner => commands_of(
+      script.library,
+      inner,
+      script.depth_left(callers) - 1,
+      script.step_budget + 1,
+    )
+  )
+}
+
+// What script.stet writes out holds the same commands as `commands_of`.
+proof fn passes_hold(script: Script<Int>, callers: [Place], name: Str, repeat: Repeat, pass: Int) {
+  decreases (script.depth_left(callers), 2, script.pass_count(repeat) - pass)
+  require pass >= 0
+
+  claim commands_at(script, script.passes(callers, name, repeat, pass))
+    == if script.depth_left(callers) > 0 and script.library.has(name) {
+      repeated(body_of(script, callers, script.library[name]), script.pass_count(repeat) - pass)
+    } else {
+      []
+    }
+
+  if pass < script.pass_count(repeat) and script.depth_left(callers) > 0 {
+    place = Place { macro_name: name, step: 0, pass, repeat }
+    if script.library.has(name) { steps_hold(script, callers, place, 0) }
+    passes_hold(script, callers, name, repeat, pass + 1)
+    commands_at_join(
+      script,
+      script.steps(callers, place, 0),
+      script.passes(callers, name, repeat, pass + 1),
+    )
+  }
+}
+
+proof fn steps_hold(script: Script<Int>, callers: [Place], place: Place, step: Int) {
+  decreases (script.depth_left(callers), 1, script.step_count(place.macro_name) - step)
+  require script.depth_left(callers) > 0 and script.library.has(place.macro_name)
+  require 0 <= step <= script.library[place.macro_name].size
+
+  claim commands_at(script, script.steps(callers, place, step))
+    == body_of(script, callers, script.library[place.macro_name][step..])
+
+  steps = script.library[place.macro_name]
+  if step < steps.size {
+    position = callers + [Place { ..place, step }]
+    prove identical(script.step_at(position), some(steps[step]))
+    if steps[step] is :call(name, repeat) {
+      passes_hold(script, position, name, repeat, 0)
+      commands_at_join(script, [position], script.passes(position, name, repeat, 0))
+    }
+
+    prove commands_at(script, script.step(position)) == commands_of(
+      script.library,
+      steps[step],
+      script.depth_left(position),
+      script.step_budget + 1,
+    )
+    steps_hold(script, callers, place, step + 1)
+    commands_at_join(script, script.step(position), script.steps(callers, place, step + 1))
+    prove identical(steps[step..], [steps[step]] + steps[step + 1..])
+  }
+}
+
+// The rest is for macros that are only commands.
+
+spec fn are_just(steps: [Step<Int>], commands: [Int]) -> Bool {
+  steps.size == commands.size
+    and every at, step in steps { step is :command(command) and command == commands[at] }
+}
+
+proof fn plain_steps_hold(
+  library: Library<Int>,
+  steps: [Step<Int>],
+  commands: [Int],
+  depth: Int,
+  endless: Int,
+) {
+  decreases steps.size
+  require are_just(steps, commands)
+
+  claim steps.flat_map(inner => commands_of(library, inner, depth, endless)) == commands
+
+  if not steps.is_empty() {
+    plain_steps_hold(
+      library,
+      steps[..steps.size - 1],
+      commands[..commands.size - 1],
+      depth,
+      endless,
+    )
+  }
+}
+
+spec fn are_plain(script: Script<Int>, positions: [[Place]]) -> Bool {
+  every position in positions { script.step_at(position) is none | some(:command(_)) }
+}
+
+spec fn can_finish(script: Script<Int>, now: Progress) -> Bool {
+  are_plain(script, now.ahead) and now.ahead.size <= now.steps_left
+}
+
+proof fn still_can_finish(script: Script<Int>, now: Progress) {
+  decreases now.ahead.size
+  require can_finish(script, now)
+
+  claim can_finish(script, script.run_unattended(now))
+
+  if script.take_unattended(now) is some(later) { still_can_finish(script, later) }
+}
+
+proof fn plain_passes(script: Script<Int>, name: Str, times: Size, pass: Int) {
+  decreases times - pass
+  require 0 <= pass <= times and script.library.has(name)
+  require script.library[name].all(step => step is :command(_))
+
+  spec positions = script.passes([], name, :times(times), pass)
+
+  claim are_plain(script, positions)
+  claim positions.size == (times - pass) * script.step_count(name)
+
+  if pass < times {
+    plain_steps(script, Place { macro_name: name, step: 0, pass, repeat: :times(times) }, 0)
+    plain_passes(script, name, times, pass + 1)
+  }
+}
+
+proof fn plain_steps(script: Script<Int>, place: Place, step: Int) {
+  decreases script.step_count(place.macro_name) - step
+  require 0 <= step <= script.step_count(place.macro_name) and script.library.has(place.macro_name)
+  require script.library[place.macro_name].all(each => each is :command(_))
+
+  claim are_plain(script, script.steps([], place, step))
+  claim script.steps([], place, step).size == script.step_count(place.macro_name) - step
+
+  if step < script.step_count(place.macro_name) { plain_steps(script, place, step + 1) }
+}
