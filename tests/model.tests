@@ -5,13 +5,32 @@ type Name = a | b | c | undefined
 type Few = Int where 0 <= it <= 3
 type Budget = Int where 0 <= it <= 60
 type Times = exactly(Few) | until_failure
-type Line = command(u8) | call(Name, Times) | prompt | set(Few) | add(Few) | add_too_much
+type Counter = row | column
+type Label = who | why
+
+type Line =
+  | command(u8)
+  | call(Name, Times)
+  | prompt(Label)
+  | set(Counter, Few)
+  | add(Counter, Few)
+  | add_too_much(Counter)
 
 // What the person does about each command or prompt. Once their replies run out, all goes well.
-type Reply = go_on | give_input(u8) | fail_it | cancel
+type Reply =
+  | go_on
+  | give_input(u8)
+  | fail_it
+  | cancel
+  | set_counter(Counter, Few)
+  | edit_macro(Name)
 
-// All that a caller can see. A command comes with its position and the counter's value.
-type Seen = begin | command(u8, List<Place>, Int) | prompt(List<Place>) | end(Outcome, Int)
+// All that a caller can see. A command comes with its position and the counters' values.
+type Seen =
+  | begin
+  | command(u8, List<Place>, [Int; 2])
+  | prompt(Text, List<Place>)
+  | end(Outcome, [Int; 2])
 
 fn repeat_of(times: Times) -> Repeat {
   if times is :exactly(count) { :times(count) } else { :until_failure }
@@ -21,10 +40,10 @@ fn step_of(line: Line) -> Step<u8> {
   match line {
     :command(number) => :command(number)
     :call(name, times) => :call(name.name, repeat_of(times))
-    :prompt => :prompt("?")
-    :set(value) => :set_counter("n", value)
-    :add(amount) => :add_to_counter("n", amount)
-    :add_too_much => :add_to_counter("n", Int.max_value())
+    :prompt(label) => :prompt(label.name)
+    :set(counter, value) => :set_counter(counter.name, value)
+    :add(counter, amount) => :add_to_counter(counter.name, amount)
+    :add_too_much(counter) => :add_to_counter(counter.name, Int.max_value())
   }
 }
 
@@ -33,7 +52,7 @@ type Model {
   budget: Size,
   replies: List<Reply>,
   spent: Int = 0,
-  counter: Int = 0,
+  counters: [Int; 2] = [0, 0],
   seen: List<Seen> = [:begin],
 }
 
@@ -61,31 +80,38 @@ fn Model.take_step(edit self, line: Line, position: [Place]) fails Stop {
     :call(name, times) => @run(name, times, position) catch stop {
       if not (stop.ending == :failed and times == :until_failure) { fail stop }
     }
-    :prompt => {
-      @seen.push(:prompt(position))
-      reply = @replies.pop()
+    :prompt(label) => {
+      @seen.push(:prompt(label.name, position))
+      reply = @next_reply()
       if reply == :cancel { fail Stop { ending: :canceled, position } }
       if reply is some(:give_input(number)) { @issue(number, position) }
     }
-    :set(value) => @counter = value
-    :add(amount) => @add(amount, position)
-    :add_too_much => @add(Int.max_value(), position)
+    :set(counter, value) => @counters[Int(counter)] = value
+    :add(counter, amount) => @add(counter, amount, position)
+    :add_too_much(counter) => @add(counter, Int.max_value(), position)
   }
 }
 
-fn Model.issue(edit self, number: u8, position: [Place]) fails Stop {
-  @seen.push(:command(number, position, @counter))
+// A counter changes at once, but an edit of a macro makes no difference to this run.
+fn Model.next_reply(edit self) -> Reply? {
   reply = @replies.pop()
+  if reply is some(:set_counter(counter, value)) { @counters[Int(counter)] = value }
+  reply
+}
+
+fn Model.issue(edit self, number: u8, position: [Place]) fails Stop {
+  @seen.push(:command(number, position, @counters))
+  reply = @next_reply()
   if reply == :cancel { fail Stop { ending: :canceled, position } }
   if reply == :fail_it { fail Stop { ending: :failed, position } }
 }
 
-fn Model.add(edit self, amount: Int, position: [Place]) fails Stop {
-  if i128(@counter) + amount > Int.max_value() {
-    fail Stop { ending: :counter_overflow("n"), position }
+fn Model.add(edit self, counter: Counter, amount: Int, position: [Place]) fails Stop {
+  if i128(@counters[Int(counter)]) + amount > Int.max_value() {
+    fail Stop { ending: :counter_overflow(counter.name), position }
   }
 
-  @counter += amount
+  @counters[Int(counter)] += amount
 }
 
 fn expected(take model: Model, times: Times) -> List<Seen> {
@@ -96,7 +122,17 @@ fn expected(take model: Model, times: Times) -> List<Seen> {
     outcome.position = stop.position
   }
 
-  model.seen + [Seen.end(outcome, model.counter)]
+  model.seen + [Seen.end(outcome, model.counters)]
+}
+
+fn counters_of(macros: Macros<u8>) -> [Int; 2] { [macros.counter("row"), macros.counter("column")] }
+
+// Does the part of a reply that isn't about the step that's under way.
+fn meddle(edit macros: Macros<u8>, reply: Reply?) {
+  if reply is some(:set_counter(counter, value)) { macros.set_counter(counter.name, value) }
+  if reply is some(:edit_macro(name)) {
+    if macros.remove(name.name) is none { macros.define(name.name, [:command(99)]) }
+  }
 }
 
 fn actual(
@@ -112,20 +148,23 @@ fn actual(
     match event {
       :begin_undo_group => seen.push(:begin)
       :command(number) => {
-        seen.push(:command(number, macros.position(), macros.counter("n")))
+        seen.push(:command(number, macros.position(), counters_of(macros)))
         reply = replies.pop()
+        meddle(edit macros, reply)
         if reply == :cancel { macros.cancel() }
         macros.report(succeeded: reply != :fail_it)
       }
-      :prompt(_) => {
-        seen.push(:prompt(macros.position()))
-        match replies.pop() {
+      :prompt(label) => {
+        seen.push(:prompt(label, macros.position()))
+        reply = replies.pop()
+        meddle(edit macros, reply)
+        match reply {
           some(:cancel) => macros.cancel()
           some(:give_input(number)) => macros.resume(number)
           else => macros.resume()
         }
       }
-      :end_undo_group(outcome) => seen.push(:end(outcome, macros.counter("n")))
+      :end_undo_group(outcome) => seen.push(:end(outcome, counters_of(macros)))
     }
   }
 
@@ -148,7 +187,7 @@ test "a failure or a cancellation at any point of nested repetitions plays as th
   (outer, middle, inner) = (each(kinds), each(kinds), each(kinds))
   bodies: [List<Line>; 3] = [
     [:command(1), :call(:b, middle), :command(2)],
-    [:add(1), :call(:c, inner)],
+    [:add(:row, 1), :call(:c, inner)],
     [:command(3), :command(4)],
   ]
 

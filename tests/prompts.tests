@@ -60,3 +60,12 @@ test "prompts that are recorded in a row are all kept, even if they're alike" {
   macros.stop_recording()
   expect macros.steps_of("m") == prompt("first") + prompt("last") + prompt("last")
 }
+
+test "a prompt in a called macro has its own label, and its caller goes on afterward" {
+  var macros = asks_once()
+  macros.define("outer", call("m") + prompt("title"))
+  expect play(edit macros, "outer") == "[a<name>"
+  expect position_text(macros.position()) == `"outer" step 1 > "m" step 2`
+  macros.resume('x')
+  expect drain(edit macros) == "xz<title>"
+}
