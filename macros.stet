@@ -102,7 +102,12 @@ pub fn Macros.new(take merge: fn(Command, Command) -> Command? = never_merge) ->
 fn never_merge<Command: Owned>(_earlier: Command, _later: Command) -> Command? { none }
 
 // Returns the names of all the macros, sorted.
-pub fn Macros.names(self) -> List<Text> { @library.keys().sorted() }
+pub fn Macros.names(self) -> List<Text> {
+  claim result.is_sorted()
+  claim every name: Text { result.has(name) == (@steps_of(name) is not none) }
+
+  @library.keys().sorted()
+}
 
 pub fn Macros.steps_of(self, name: Str) -> [Step<Command>]? { (try @library.get(name))[..] }
 
