@@ -68,11 +68,7 @@ proof fn steps_hold(script: Script<Int>, callers: [Place], place: Place, step: I
   steps = script.library[place.macro_name]
   if step < steps.size {
     position = callers + [Place { ..place, step }]
-    prove identical(script.step_at(position), some(steps[step]))
-    if steps[step] is :call(name, repeat) {
-      passes_hold(script, position, name, repeat, 0)
-      commands_at_join(script, [position], script.passes(position, name, repeat, 0))
-    }
+    if steps[step] is :call(name, repeat) { passes_hold(script, position, name, repeat, 0) }
 
     prove commands_at(script, script.step(position)) == commands_of(
       script.library,
@@ -82,7 +78,6 @@ proof fn steps_hold(script: Script<Int>, callers: [Place], place: Place, step: I
     )
     steps_hold(script, callers, place, step + 1)
     commands_at_join(script, script.step(position), script.steps(callers, place, step + 1))
-    prove identical(steps[step..], [steps[step]] + steps[step + 1..])
   }
 }
 
