@@ -91,15 +91,29 @@ A run's first event is `:begin_undo_group`, and its last is `:end_undo_group(out
 A call that's refused fails with a `Problem`, and changes nothing. NOTES.md has the finer rules.
 
 ## What's proved
+**Recording and editing**
+- While you record, each command, prompt and change to a counter is added at the end, just as it was given. A command replaces the one before it exactly when `merge` joins the two, and then with `merge`'s answer.
 - Playing a macro while recording adds one call to the recording, and nothing is added while the run lasts.
+- `define`, `replace_steps`, `remove` and `stop_recording` store or remove exactly the steps that they should, and leave every other macro alone. No other call changes a macro, and none changes the macros of a run that has begun.
+- A counter changes only by `set_counter`, `add_to_counter` or a step of a run. Each changes just the counter that it names, to the exact value, and the two calls work during a run too.
+- A call that's refused changes nothing, and is refused only when it should be.
+
+**Playing**
+- A run takes its macro's steps in order, follows each call, and makes as many passes as were asked for. It issues each command and each prompt's label just as they were stored, and `position()` is that step's.
+- A failure leaves the innermost `:until_failure` repetition around it, and the macro that called that one goes on as if the call had finished. If there's no such repetition, or it's the run's own, the run stops at that step.
+- Otherwise a run stops early only when it's canceled, has taken its whole budget of steps, calls a missing macro or would overflow a counter. Its outcome says which, and at what step. It never takes more steps than its budget.
 - After a cancellation, no command or prompt is issued and the run changes no counter.
-- A failure outside any `:until_failure` repetition stops the run at that step. Any other failure leaves the innermost such repetition, or stops the run. That the calling macro then goes on at its next step is only tested.
-- A run issues no more commands than its budget, and one that doesn't finish has a position. That it's the right position, and that a run isn't cut off early, are only tested.
+- At a prompt, nothing is issued and the position stays put until `resume` or `cancel`. An answer is the next command, unless you cancel first.
 - Undo markers come in pairs, with every command and prompt between them, and a run isn't over until its group is closed.
-- At a prompt, nothing is issued and the position stays put until `resume` or `cancel`.
-- `define`, `replace_steps` and `stop_recording` store exactly the steps that they should.
 - No call panics or runs forever, as long as your `merge` doesn't.
 
-The proofs are checked with Int or the demo's edits as the command type, and the package never looks inside a command.
+The claims on playing compare each call with script.stet, which writes a run out in full. (`Script` and `Progress` are public only so that claims can name them.) In case that file is wrong, proved.stet also proves two laws about whole runs in which every command works and no prompt is answered:
+- Record any commands with no merging, and play them n times with enough budget. The run finishes, and issues exactly those commands n times over.
+- For any macros, a run of n passes that finishes has issued exactly the commands of its calls and repeats, in order. One that stops early has issued the start of that list.
 
-The order of the commands, the number of repeats, the values of counters and the positions are only tested, by comparing generated macros with a plain recursive interpreter. What `record` stores and merges is only tested too, by replaying generated keys in the demo editor.
+### Where the proofs stop
+- They're checked with Int or the demo's edits as the command type, and with the default `merge` or the demo's. The package never looks inside a command.
+- Whether your `merge` keeps the meaning of two commands, and whether your undo takes back a group, is up to you. The demo's are only tested.
+- The wording of positions, outcomes and problems is only tested, including how a long position is shortened. So are which `Problem` a refusal gives, and the defaults of `repeat` and `step_budget`.
+
+The tests also compare playback with a plain recursive interpreter, on generated macros with failures, cancellations, answers, and changes to counters and macros during the run.
