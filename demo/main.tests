@@ -55,3 +55,33 @@ test "a replay leaves the text as the person's own keys did" (keys: List<Key>) {
     expect app.buffer == typed
   }
 }
+
+test "undoing what was typed after a run leaves the run's work" {
+  var app = App.new(["text"])
+  app.macros.define("m", [:command(:insert("played "))])
+  with Console = FakeStdout.new() {
+    app.macros.play("m")
+    _ = app.play_on()
+  }
+
+  _ = app.perform(:insert("typed "))
+  app.undo()
+  expect app.buffer.lines == ["played text"]
+  app.undo()
+  expect app.buffer.lines == ["text"]
+}
+
+test "an undo at a prompt doesn't leave the rest of the run with no way back" {
+  var app = App.new(["text"])
+  app.macros.define("m", [:command(:insert("a")), :prompt("?"), :command(:insert("b"))])
+  with Console = FakeStdout.new() {
+    app.macros.play("m")
+    _ = app.play_on()
+    app.undo()
+    app.macros.resume()
+    _ = app.play_on()
+  }
+
+  app.undo()
+  expect app.buffer.lines == ["text"]
+}
