@@ -85,3 +85,42 @@ test "an undo at a prompt doesn't leave the rest of the run with no way back" {
   app.undo()
   expect app.buffer.lines == ["text"]
 }
+
+type Act = key(Edit) | down | play(repeat_until_failure: Bool) | answer(Edit?) | cancel | undo
+
+// Does one thing for the person, and returns whether that began something new for them to undo.
+fn App.act(edit self, act: Act) -> Bool {
+  was_playing = @macros.is_playing()
+  var did_work = false
+  match act {
+    :key(change) => did_work = @perform(change)
+    :down => did_work = @perform(:down(1))
+    :play(until_failure) => if not was_playing {
+      @macros.play("m", if until_failure { :until_failure } else { :times(1) }, step_budget: 7)
+      did_work = true
+    }
+    :answer(input) => if @macros.is_paused() { @macros.resume(input) }
+    :cancel => @macros.cancel()
+    :undo => @undo()
+  }
+
+  _ = @play_on()
+  did_work and not was_playing
+}
+
+test "each undo takes back one key or one whole run, and nothing else" (acts: List<Act>) {
+  var app = App.new(["one", "two", "three"]), earlier = List<Buffer>()
+  app.macros.define("m", [:command(:insert("a")), :prompt("?"), :command(:down(1))])
+  with Console = FakeStdout.new() {
+    // At the end, everything that's left is undone too.
+    for act in acts + [Act.cancel] + List.filled(acts.size, Act.undo) {
+      before = copy app.buffer
+      is_new = app.act(act)
+      if is_new { earlier.push(before) }
+      if act is :undo {
+        expect app.buffer
+          == if app.macros.is_playing() { before } else { earlier.pop() else before }
+      }
+    }
+  }
+}
