@@ -84,6 +84,8 @@ A `Step` is `:command(command)`, `:call(name, repeat)`, `:prompt(label)`, `:set_
 
 A run's first event is `:begin_undo_group`, and its last is `:end_undo_group(outcome)`. The outcome has the position where the run stopped, and one of these endings: `:finished`, `:repeated_until_failure`, `:failed`, `:canceled`, `:out_of_steps(budget)`, `:missing_macro(name)` or `:counter_overflow(name)`. The first two mean that all went well.
 
+**Undo** is yours to do. Make all that happens between the two markers one entry, and don't undo until the second has come. Give each edit outside them an entry of its own, or undoing a run would lose what the person did afterward. The example above leaves that out, and the demo shows it.
+
 **A failure** ends the innermost `:until_failure` repetition around it, and the macro that called that one goes on. If there's none, it stops the run.
 
 **The step budget** is 100,000 unless you pass another. Every step that's taken counts, at any depth and in every pass, including a call. Calls are never held on the native stack, so a macro may call itself as deeply as the budget allows.

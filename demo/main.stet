@@ -2,7 +2,12 @@
 import macros { Macros, Outcome, position_text }
 import ./editor { Buffer, Edit, merge_edits }
 
-type App { buffer: Buffer, macros: Macros<Edit>, undo_stack: List<Buffer> = [] }
+type App {
+  buffer: Buffer,
+  macros: Macros<Edit>,
+  undo_stack: List<Buffer> = [],
+  is_in_undo_group: Bool = false,
+}
 
 fn App.new(take lines: List<Text>) -> App {
   App { buffer: Buffer { lines }, macros: Macros<Edit>.new(merge_edits) }
@@ -10,29 +15,41 @@ fn App.new(take lines: List<Text>) -> App {
 
 // Every edit comes through here, whether it was typed or replayed.
 fn App.perform(edit self, change: Edit) -> Bool {
-  succeeded = @buffer.apply(change, @macros.counter("number"))
-  if succeeded { @macros.record(change) }
-  succeeded
+  before: Buffer? = if @is_in_undo_group { none } else { @buffer }
+  if not @buffer.apply(change, @macros.counter("number")) { return false }
+
+  // An edit outside a run is undone by itself, or it would go with the run before it.
+  if before is some(earlier) { @undo_stack.push(earlier) }
+  @macros.record(change)
+  true
 }
 
 // Plays until the run ends, and returns how. Returns none if it pauses first.
 fn App.play_on(edit self) -> Outcome? {
   while @macros.next() is some(event) {
     match event {
-      :begin_undo_group => @undo_stack.push(@buffer)
+      :begin_undo_group => {
+        @undo_stack.push(@buffer)
+        @is_in_undo_group = true
+      }
       :command(change) => {
         succeeded = @perform(change)
         @macros.report(succeeded)
       }
       :prompt(label) => Console.print("{label} (at {position_text(@macros.position())})")
-      :end_undo_group(outcome) => return outcome
+      :end_undo_group(outcome) => {
+        @is_in_undo_group = false
+        return outcome
+      }
     }
   }
 
   none
 }
 
+// A run that's paused can't be undone yet, since the rest of it would have no way back.
 fn App.undo(edit self) {
+  if @is_in_undo_group { return }
   if @undo_stack.pop() is some(earlier) { @buffer = earlier }
 }
 
