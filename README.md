@@ -98,7 +98,7 @@ A call that's refused fails with a `Problem`, and changes nothing. NOTES.md has 
 - Playing a macro while recording adds one call to the recording, and nothing is added while the run lasts.
 - `define`, `replace_steps`, `remove` and `stop_recording` store or remove exactly the steps that they should, and leave every other macro alone. No other call changes a macro, and none changes the macros of a run that has begun.
 - A counter changes only by `set_counter`, `add_to_counter` or a step of a run. Each changes just the counter that it names, to the exact value, and the two calls work during a run too.
-- A call that's refused changes nothing, and is refused only when it should be.
+- A call that's refused changes nothing. It's refused only for a reason that `Problem` lists, and fails with that reason and the name or range that it was given.
 
 **Playing**
 - A run takes its macro's steps in order, follows each call, and makes as many passes as were asked for. It issues each command and each prompt's label just as they were stored, and `position()` is that step's.
@@ -116,6 +116,6 @@ The claims on playing compare each call with script.stet, which writes a run out
 ### Where the proofs stop
 - They're checked with Int or the demo's edits as the command type, and with the default `merge` or the demo's. The package never looks inside a command.
 - Whether your `merge` keeps the meaning of two commands, and whether your undo takes back a group, is up to you. The demo's are only tested.
-- The wording of positions, outcomes and problems is only tested, including how a long position is shortened. So are which `Problem` a refusal gives, and the defaults of `repeat` and `step_budget`.
+- The wording of positions, outcomes and problems is only tested, including how a long position is shortened. So are the defaults of `repeat` and `step_budget`.
 
 The tests also compare playback with a plain recursive interpreter, on generated macros with failures, cancellations, answers, and changes to counters and macros during the run.

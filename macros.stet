@@ -126,6 +126,13 @@ pub fn Macros.replace_steps(edit self, name: Str, from: Int, to: Int, new_steps:
     fails Problem {
   claim succeeds == ((old self).steps_of(name) is some(before) and 0 <= from <= to <= before.size)
   claim if fails { identical(self, old self) }
+  claim if fails {
+    match (old self).steps_of(name) {
+      none => fails :no_such_macro(missing) and missing == name
+      some(before) => fails :no_such_steps(a, b, size) and (a, b, size) == (from, to, before.size)
+    }
+  }
+
   claim if succeeds and (old self).steps_of(name) is some(before) {
     @steps_of(name) is some(after) and identical(after, before[..from] + new_steps + before[to..])
   }
@@ -163,6 +170,10 @@ pub fn Macros.start_recording(edit self, name: Str) fails Problem {
     @recording is some(started) and started.name == name and started.steps.is_empty()
   }
 
+  claim if fails {
+    if old @recording is none { fails :already_playing } else { fails :already_recording }
+  }
+
   if @recording is not none { fail :already_recording }
 
   // The recording would look as if it had begun, but would leave out the rest of the run.
@@ -173,6 +184,7 @@ pub fn Macros.start_recording(edit self, name: Str) fails Problem {
 // Ends the recording, and saves it under its name.
 pub fn Macros.stop_recording(edit self) fails Problem {
   claim fails == (old @recording is none)
+  claim if fails { fails :not_recording }
   claim @recording is none
   claim if old @recording is some(done) { identical(@steps_of(done.name), some(done.steps[..])) }
   claim if fails { identical(self, old self) }
@@ -240,6 +252,7 @@ pub fn Macros.add_to_counter(edit self, name: Str, amount: Int) fails Problem {
   spec sum = (old self).counter(name) + amount
 
   claim succeeds == (Int.min_value() <= sum <= Int.max_value())
+  claim if fails { fails :counter_overflow(full) and full == name }
   claim if fails { identical(self, old self) } else { @counter(name) == sum }
   claim every other: Text {
     other == name or @counter(other) == (old self).counter(other)
@@ -272,6 +285,12 @@ pub fn Macros.play(
   step_budget: Size = default_step_budget,
 ) fails Problem {
   claim fails == ((old self).is_playing() or (old self).steps_of(name) is none)
+  claim if (old self).is_playing() {
+    fails :already_playing
+  } else {
+    succeeds or (fails :no_such_macro(missing) and missing == name)
+  }
+
   claim if fails {
     identical(self, old self)
   } else {
@@ -307,6 +326,7 @@ pub fn Macros.next(edit self) -> Event<Command>? fails Problem {
   spec stop = (old self).script().run_unattended((old self).progress())
 
   claim fails == (old self).is_report_due()
+  claim if fails { fails :report_due }
   claim if fails { identical(self, old self) }
   claim if succeeds and result is some(:command(_)) { @is_report_due() }
   claim if succeeds {
@@ -385,6 +405,7 @@ pub fn Macros.report(edit self, succeeded: Bool) fails Problem {
   spec before = (old self).position()
 
   claim succeeds == (old self).is_report_due()
+  claim if fails { fails :no_report_due }
   claim if fails { identical(self, old self) }
 
   // A failure that no repetition is waiting for stops the run, right where it is.
@@ -426,6 +447,7 @@ pub fn Macros.report(edit self, succeeded: Bool) fails Problem {
 // Goes on from a prompt. If there's input, `next` returns it as the command for that step.
 pub fn Macros.resume(edit self, take input: Command? = none) fails Problem {
   claim succeeds == (old self).is_paused()
+  claim if fails { fails :not_paused }
   claim if fails { identical(self, old self) }
   claim if succeeds and old input is none { @goes_on_with((old self).ahead()[1..]) }
   claim if succeeds and old input is not none {

@@ -22,7 +22,8 @@ test "steps are inserted, replaced and deleted" {
 test "an edit outside the macro is refused, and changes nothing" {
   (from, to) = each((-1, 0), (2, 1), (0, 4), (Int.min_value(), Int.max_value()))
   var macros = one_macro(commands("abc"))
-  expect macros.replace_steps("m", from, to, []) fails :no_such_steps(_, _, 3)
+  expect macros.replace_steps("m", from, to, []) fails :no_such_steps(a, b, 3)
+    and (a, b) == (from, to)
   expect macros.replace_steps("other", 0, 0, []) fails :no_such_macro("other")
   expect macros.steps_of("m") == commands("abc") and macros.names() == ["m"]
 }
