@@ -97,6 +97,7 @@ A call that's refused fails with a `Problem`, and changes nothing. NOTES.md has 
 - While you record, each command, prompt and change to a counter is added at the end, just as it was given. A command replaces the one before it exactly when `merge` joins the two, and then with `merge`'s answer.
 - Playing a macro while recording adds one call to the recording, and nothing is added while the run lasts.
 - `define`, `replace_steps`, `remove` and `stop_recording` store or remove exactly the steps that they should, and leave every other macro alone. No other call changes a macro, and none changes the macros of a run that has begun.
+- `names` lists each macro once, in sorted order.
 - A counter changes only by `set_counter`, `add_to_counter` or a step of a run. Each changes just the counter that it names, to the exact value, and the two calls work during a run too.
 - A call that's refused changes nothing. It's refused only for a reason that `Problem` lists, and fails with that reason and the name or range that it was given.
 

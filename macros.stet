@@ -105,6 +105,7 @@ fn never_merge<Command: Owned>(_earlier: Command, _later: Command) -> Command? {
 pub fn Macros.names(self) -> List<Text> {
   claim result.is_sorted()
   claim every name: Text { result.has(name) == (@steps_of(name) is not none) }
+  claim every name in result { result.count(each => each == name) == 1 }
 
   @library.keys().sorted()
 }
