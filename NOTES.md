@@ -3,6 +3,8 @@
 ## Open questions
 - **How far does a failure reach?** SPEC.md says both that playback stops "at the first step that fails" and that "a failure ends the repetition it occurs in". Here a failure ends the nearest repetition that was asked to go *until failure*, with everything inside it, and the macro that called it goes on. If there's no such repetition, it ends the whole run. So a failure in "repeat 5 times" also stops that macro's caller, whose later steps would otherwise run on work that's half done.
 - **Is the closing undo marker "issued"?** SPEC.md says that nothing is issued after a cancellation. Here that means no command, no prompt and no change to a counter. An undo group that's open still gets its closing marker, or the person's later edits would be undone with the run.
+- **Should a run that fails or is canceled stay in a recording?** SPEC.md says that playing while recording stores one call, so here it does, however the run ends. The replay can then differ from what the person did (rule 1). It plays in full a macro that they canceled, even before its first step, and if a call fails again, it never reaches what they typed after it. The other way is to keep the call only if its run ends well, as a command is only recorded if it worked.
+- **What should playing a macro in its own recording do?** Here it plays the old version and stores a call to the name, so saving loses the old steps, and leaves a macro that calls itself until the budget is spent. That hurts someone who meant to add to a macro. The other way is to refuse that `play`, but then a macro that calls itself could only be made by editing.
 
 ## What must always hold
 1. A macro does what I did, in the order that I did it, as many times as I asked.
@@ -17,17 +19,16 @@
 - A run plays the macros as they were when it began. An edit takes effect in the next run.
 - One run plays at a time, and `play` is refused until its closing marker has been taken.
 - A run that takes exactly its budget of steps finishes. A pass through an empty macro costs one step, and has the position of step 1.
-- Repeating 0 times does nothing, and the run is an empty undo group.
+- Repeating 0 times does nothing, and the run is an empty undo group. The macro still has to exist, even for a call.
 - A call finds its macro by name when it's reached. If there's none, the run stops there, even inside a repetition until failure, where a misspelled name would otherwise look like success. Running out of steps stops the run in the same way.
-- A macro that's played while recording is stored as a call when it starts, and the call stays however that run ends.
-- Playing a macro while recording a new version of it plays the old version, and stores a call to the name. So the new version calls itself.
+- A macro that's played while recording is stored as a call when it starts.
 - A recording can't start during a run. It can be saved or discarded during one.
 - Saving a recording replaces any macro of that name, even if the recording is empty.
 - A command is only merged with the command just before it, and only while recording. Steps that are given to `define` or `replace_steps` are kept as they are.
 - A run that's canceled before its first event has no events at all. One that's canceled after it has already ended keeps its outcome.
 - A command that's under way at a cancellation still needs its report. The run then counts as canceled, whatever the report says.
 - A prompt and its input count as one step. Input that fails is a failure of that step.
-- Whatever the person does during a pause is inside the run's undo group, and isn't recorded.
+- Whatever the person does during a pause is inside the run's undo group. Nothing that they do is recorded from `play` until the closing marker is taken, even after a cancellation.
 - Counters are shared by all macros, start at 0 and keep their values between runs. Nothing is rolled back when a run fails or is canceled.
 - A step that would overflow a 64-bit counter leaves it as it was, and stops the run, even inside a repetition until failure.
 - In words, a position of up to five places is shown in full, outermost first. A longer one shows its two outermost and two innermost places, and how many are between them.

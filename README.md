@@ -59,7 +59,7 @@ demo/main.stet is a small editor that also uses counters, prompts, cancellation 
 ## Recording and editing
 | Call | What it does |
 |-|-|
-| `Macros<Command>.new(merge)` | `merge` turns two neighboring commands into one, or returns none. Leave it out to merge nothing. |
+| `Macros<Command>.new(merge)` | `merge` turns two neighboring commands into one, or returns none. That one then works or fails as a whole. Leave it out to merge nothing. |
 | `start_recording(name)`, `stop_recording()`, `discard_recording()` | Stopping saves the macro. Until then, `recording` has its name and steps. |
 | `record(command)` | Notes a command that has just worked. It's ignored outside a recording and during a run, so you can pass every command. |
 | `record_prompt(label)` | Marks a place to pause for input. Don't record what's typed for it this time. |

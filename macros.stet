@@ -477,8 +477,8 @@ pub fn Macros.cancel(edit self) {
   if run.is_over() { @run = none }
 }
 
-// The step that's being carried out, or else the one that comes next. It's empty if there's
-// neither.
+// The step that's being carried out, or else the one that comes next. Once a run has stopped early,
+// it's where that happened, until the closing marker is taken. Otherwise it's empty.
 pub fn Macros.position(self) -> [Place] {
   if @run is some(run) { run.position } else { [] }
 }
