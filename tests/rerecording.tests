@@ -1,9 +1,9 @@
-import macros { Macros }
-import ./helpers { call, commands, one_macro, play, type_in }
+import macros { Macros, Step }
+import ./helpers { call, commands, drain, one_macro, play, type_in }
 
 // Tries to play a macro, and returns the wording of the refusal, if there is one.
 fn refusal(edit macros: Macros<Char>, name: Str) -> Text? {
-  macros.play(name) catch problem { return "{problem}" }
+  macros.play(name, step_budget: 100) catch problem { return "{problem}" }
   none
 }
 
@@ -38,4 +38,36 @@ test "an empty macro can be played in its own recording, and ends up calling its
   expect macros.steps_of("m") == commands("u") + call("m")
   expect play(edit macros, "m", step_budget: 10)
     .starts_with("[uuuuu] used up its step budget of 10 ")
+}
+
+type Name = m | a | b | c | gone
+type Few = Int where 0 <= it <= 2
+type Calls = List<(Name, Few)> where it.size <= 2
+
+// Each macro but "gone" types its own name, and then makes its calls.
+fn macros_with(calls: [Calls; 4]) -> Macros<Char> {
+  var macros = Macros<Char>.new()
+  for index, own in calls {
+    name = Name.all[index].name
+    steps: List<Step<Char>> = own.map(((called, count)) => :call(called.name, :times(count)))
+    macros.define(name, commands(name) + steps)
+  }
+
+  macros
+}
+
+// The commands in a log from `drain`.
+fn issued(log: Str) -> Text { log.cut(']').0 }
+
+test "whatever I play while recording a macro again, the saved macro does what I saw" (
+  calls: [Calls; 4],
+) {
+  var macros = macros_with(calls)
+  macros.start_recording("m")
+  if refusal(edit macros, each(Name.all).name) is not none { return }
+  seen = drain(edit macros)
+  macros.stop_recording()
+
+  // The call takes one more step.
+  expect issued(play(edit macros, "m", step_budget: 101)) == issued(seen)
 }
