@@ -4,7 +4,6 @@
 - **How far does a failure reach?** SPEC.md says both that playback stops "at the first step that fails" and that "a failure ends the repetition it occurs in". Here a failure ends the nearest repetition that was asked to go *until failure*, with everything inside it, and the macro that called it goes on. If there's no such repetition, it ends the whole run. So a failure in "repeat 5 times" also stops that macro's caller, whose later steps would otherwise run on work that's half done.
 - **Is the closing undo marker "issued"?** SPEC.md says that nothing is issued after a cancellation. Here that means no command, no prompt and no change to a counter. An undo group that's open still gets its closing marker, or the person's later edits would be undone with the run.
 - **Should a run that fails or is canceled stay in a recording?** SPEC.md says that playing while recording stores one call, so here it does, however the run ends. The replay can then differ from what the person did (rule 1). It plays in full a macro that they canceled, even before its first step, and if a call fails again, it never reaches what they typed after it. The other way is to keep the call only if its run ends well, as a command is only recorded if it worked.
-- **What should playing a macro in its own recording do?** Here it plays the old version and stores a call to the name, so saving loses the old steps, and leaves a macro that calls itself until the budget is spent. That hurts someone who meant to add to a macro. The other way is to refuse that `play`, but then a macro that calls itself could only be made by editing.
 
 ## What must always hold
 1. A macro does what I did, in the order that I did it, as many times as I asked.
@@ -14,6 +13,7 @@
 5. No macro runs forever. It stops at the step budget, and tells me where.
 6. One undo takes back a whole run, however it ended, and nothing that I did afterward.
 7. At a prompt, nothing happens until I answer.
+8. Playing a macro while I record never costs me a macro that I had.
 
 ## Other rules
 - A run plays the macros as they were when it began. An edit takes effect in the next run.
@@ -22,6 +22,7 @@
 - Repeating 0 times does nothing, and the run is an empty undo group. The macro still has to exist, even for a call.
 - A call finds its macro by name when it's reached. If there's none, the run stops there, even inside a repetition until failure, where a misspelled name would otherwise look like success. Running out of steps stops the run in the same way.
 - A macro that's played while recording is stored as a call when it starts.
+- While a macro that has steps is being recorded again, `play` refuses it, and any macro that leads to it through calls, at any depth and whatever their repeats. "Already playing" and "no such macro" come first. It goes by the macros as they are at that `play`, so editing can still make a macro call itself, and so can recording one that's new or empty.
 - A recording can't start during a run. It can be saved or discarded during one.
 - Saving a recording replaces any macro of that name, even if the recording is empty.
 - A command is only merged with the command just before it, and only while recording. Steps that are given to `define` or `replace_steps` are kept as they are.

@@ -75,7 +75,7 @@ A `Step` is `:command(command)`, `:call(name, repeat)`, `:prompt(label)`, `:set_
 ## Playing
 | Call | What it does |
 |-|-|
-| `play(name, repeat, step_budget)` | Starts a run. `repeat` is `:times(n)` or `:until_failure`, and is once by default. While recording, it stores one call. |
+| `play(name, repeat, step_budget)` | Starts a run. `repeat` is `:times(n)` or `:until_failure`, and is once by default. While recording, it stores one call. It's refused with `:would_call_recording(name)` if that would lead to the macro that's being recorded, and that one has steps to lose. |
 | `next()` | Returns the next event, or none if the run is paused or over. `is_paused()` and `is_playing()` tell which. |
 | `report(succeeded)` | Each `:command` needs one report, now or later. Until then, `next` fails. |
 | `resume(input)` | Goes on from a `:prompt`. The input is optional, and comes back as the next `:command`. |
@@ -96,6 +96,7 @@ A call that's refused fails with a `Problem`, and changes nothing. NOTES.md has 
 **Recording and editing**
 - While you record, each command, prompt and change to a counter is added at the end, just as it was given. A command replaces the one before it exactly when `merge` joins the two, and then with `merge`'s answer.
 - Playing a macro while recording adds one call to the recording, and nothing is added while the run lasts.
+- While a macro that has steps is being recorded again, `play` refuses exactly those macros from which a chain of calls leads to it, and that macro itself.
 - `define`, `replace_steps`, `remove` and `stop_recording` store or remove exactly the steps that they should, and leave every other macro alone. No other call changes a macro, and none changes the macros of a run that has begun.
 - `names` lists each macro once, in sorted order.
 - A counter changes only by `set_counter`, `add_to_counter` or a step of a run. Each changes just the counter that it names, to the exact value, and the two calls work during a run too.

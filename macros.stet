@@ -6,6 +6,7 @@ pub module
 must not panic
 must terminate
 
+import ./calls { has_chain, leads_to }
 import ./counters { Counters }
 import ./outcome
 import ./playback { Playback }
@@ -162,7 +163,7 @@ pub fn Macros.remove(edit self, name: Str) -> List<Step<Command>>? {
   @library.edit_value(library => library.swap_remove(name))
 }
 
-// A macro that already has this name is kept, and can be played, until the recording is saved.
+// A macro that already has this name is kept until the recording is saved.
 pub fn Macros.start_recording(edit self, name: Str) fails Problem {
   claim succeeds == (old @recording is none and not (old self).is_playing())
   claim if fails {
@@ -278,18 +279,22 @@ fn Macros.record_step(edit self, take step: Step<Command>) {
 }
 
 // Starts a run, whose events then come from `next`. It takes at most `step_budget` steps. If a
-// macro is being recorded, it gets one call to this one.
+// macro is being recorded, it gets one call to this one. That's refused if the call leads to steps
+// that saving the recording would replace.
 pub fn Macros.play(
   edit self,
   name: Str,
   repeat: Repeat = :times(1),
   step_budget: Size = default_step_budget,
 ) fails Problem {
-  claim fails == ((old self).is_playing() or (old self).steps_of(name) is none)
   claim if (old self).is_playing() {
     fails :already_playing
+  } else if (old self).steps_of(name) is none {
+    fails :no_such_macro(missing) and missing == name
+  } else if (old self).leads_to_replaced_steps(name) {
+    fails :would_call_recording(called) and old @recording?.name == called
   } else {
-    succeeds or (fails :no_such_macro(missing) and missing == name)
+    succeeds
   }
 
   claim if fails {
@@ -310,6 +315,12 @@ pub fn Macros.play(
 
   if @is_playing() { fail :already_playing }
   if not @library.has(name) { fail :no_such_macro(name) }
+  if @recording is some(recording)
+      and @steps_of(recording.name) is some([_, ..])
+      and leads_to(@library, name, recording.name) {
+    fail :would_call_recording(recording.name)
+  }
+
   @record_step(:call(name, repeat))
   @run = Playback.new(@library, name, repeat, step_budget)
 }
@@ -498,6 +509,14 @@ pub spec fn Macros.has_noted(self, step: Step<Command>, since: Macros<Command>) 
   } else {
     identical(@recording, since.recording)
   }
+}
+
+// Whether playing this macro could reach steps that saving the recording would replace.
+pub spec fn Macros.leads_to_replaced_steps(self, name: Str) -> Bool {
+  @recording is some(recording)
+    and @steps_of(recording.name) is some(replaced)
+    and replaced.size > 0
+    and has_chain(@library, name, recording.name)
 }
 
 // Whether the run, if there is one, has no steps left to take. Its closing marker may still be due.

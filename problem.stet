@@ -5,6 +5,7 @@ pub type Problem =
   | already_recording
   | not_recording
   | already_playing
+  | would_call_recording(name: Text)
   | report_due
   | no_report_due
   | not_paused
@@ -18,6 +19,7 @@ pub Problem is Shown {
       :already_recording => "a macro is already being recorded"
       :not_recording => "no macro is being recorded"
       :already_playing => "a macro is already playing"
+      :would_call_recording(name) => "that would call \"{name}\", which is being recorded"
       :report_due => "the last command hasn't been reported as a success or a failure"
       :no_report_due => "no command is waiting for a report"
       :not_paused => "no macro is paused at a prompt"

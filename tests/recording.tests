@@ -33,15 +33,6 @@ test "a recorded call follows later edits of the macro that it calls" {
   expect play(edit macros, "new") == "[xy] finished"
 }
 
-test "a macro that's played in its own recording ends up calling itself" {
-  var macros = one_macro(commands("x"))
-  macros.start_recording("m")
-  type_in(edit macros, "a")
-  expect play(edit macros, "m") == "[x] finished"
-  macros.stop_recording()
-  expect macros.steps_of("m") == commands("a") + call("m")
-}
-
 test "a discarded recording leaves the old macro" {
   var macros = one_macro(commands("x"))
   macros.start_recording("m")

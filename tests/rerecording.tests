@@ -40,6 +40,38 @@ test "an empty macro can be played in its own recording, and ends up calling its
     .starts_with("[uuuuu] used up its step budget of 10 ")
 }
 
+test "a run that's playing is the first reason to refuse" {
+  var macros = one_macro(commands("u"))
+  macros.define("other", commands("v"))
+  macros.start_recording("m")
+  macros.play("other")
+  expect macros.play("m") fails :already_playing
+}
+
+test "what counts is whether the macro has steps now, and not when its recording began" {
+  var macros = Macros<Char>.new()
+  macros.define("a", call("m"))
+  macros.start_recording("m")
+  expect macros.play("m") fails :no_such_macro("m")
+  expect play(edit macros, "a") == `[] found no macro named "m" at "a" step 1`
+  macros.define("m", commands("u"))
+  expect macros.play("a") fails :would_call_recording("m")
+  _ = macros.remove("m")
+  expect macros.play("a") succeeds
+}
+
+test "calls are followed to any depth, and each macro only once" {
+  var macros = one_macro(commands("u"))
+  for depth in 0..20_000 {
+    macros.define("{depth}", call("{depth + 1}") + call("{depth + 1}"))
+  }
+
+  macros.start_recording("m")
+  _ = play(edit macros, "0")
+  macros.define("20000", call("m", :until_failure))
+  expect macros.play("0") fails :would_call_recording("m")
+}
+
 type Name = m | a | b | c | gone
 type Few = Int where 0 <= it <= 2
 type Calls = List<(Name, Few)> where it.size <= 2

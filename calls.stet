@@ -1,0 +1,55 @@
+// Which macros lead to which, through their calls.
+part proofs/calls
+
+import ./steps { Library }
+
+// Whether `start` is `goal`, or calls it at any depth. A call counts whatever its repeat.
+pub fn leads_to<Command: Owned>(library: Library<Command>, start: Str, goal: Str) -> Bool {
+  claim result == has_chain(library, start, goal)
+
+  // Each macro is searched once, so that a cycle of calls ends.
+  var searched = Set<Text>(), waiting: List<Text> = [start]
+  prove Chain { names: waiting }.goes(library, start, start)
+  while waiting.pop() is some(name) {
+    decreases (library.keys().count(each => not searched.has(each)), waiting.size)
+    invariant every each in waiting { has_chain(library, start, each) }
+    invariant not searched.has(goal) and (searched.has(start) or waiting.has(start))
+    invariant only_call_among(library, searched, waiting)
+
+    if name == goal { return true }
+    if searched.has(name) { continue }
+    searched.add(name)
+    proof chain_grows(library, start, name)
+    waiting.append(called_by(library, name))
+  }
+
+  proof no_chain_leaves(library, searched, start, goal)
+  false
+}
+
+fn called_by<Command: Owned>(library: Library<Command>, caller: Str) -> List<Text> {
+  claim every called: Text { result.has(called) == calls(library, caller, called) }
+  claim library.has(caller) or result.is_empty()
+
+  steps = library.get(caller) else return []
+  steps.filter_map(step => if step is :call(called, _) { called } else { none })
+}
+
+// Whether some chain of calls goes from `start` to `goal`. It may be just that one name.
+pub spec fn has_chain<Command: Owned>(library: Library<Command>, start: Str, goal: Str) -> Bool {
+  any chain: Chain { chain.goes(library, start, goal) }
+}
+
+spec data Chain { names: [Text] }
+
+spec fn Chain.goes<Command: Owned>(self, library: Library<Command>, start: Str, goal: Str) -> Bool {
+  @names.size > 0
+    and @names[0] == start
+    and @names[@names.size - 1] == goal
+    and every at in 1..@names.size { calls(library, @names[at - 1], @names[at]) }
+}
+
+spec fn calls<Command: Owned>(library: Library<Command>, caller: Str, called: Str) -> Bool {
+  library.get(caller) is some(steps)
+    and any step in steps { step is :call(name, _) and name == called }
+}
