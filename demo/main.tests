@@ -27,6 +27,19 @@ test "the demo numbers a list, asks for amounts, and undoes a runaway macro" {
     """
 }
 
+test "what's undone while recording isn't replayed" {
+  var app = App.new(["", ""])
+  app.macros.start_recording("m")
+  app.type_in("ox")
+  app.undo()
+  app.type_in("k")
+  _ = app.perform(:down(1))
+  app.macros.stop_recording()
+  app.macros.play("m")
+  with Console = FakeStdout.new() { _ = app.play_on() }
+  expect app.buffer.lines == ["ok", "ok"]
+}
+
 type Key = edit_text(Edit) | down | count(i8) | play_signature
 
 test "a replay leaves the text as the person's own keys did" (keys: List<Key>) {
