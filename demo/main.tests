@@ -40,7 +40,7 @@ test "what's undone while recording isn't replayed" {
   expect app.buffer.lines == ["ok", "ok"]
 }
 
-type Key = edit_text(Edit) | down | count(i8) | play_signature
+type Key = edit_text(Edit) | down | count(i8) | play_signature | undo
 
 test "a replay leaves the text as the person's own keys did" (keys: List<Key>) {
   lines: List<Text> = ["one", "two", "three", "four"]
@@ -57,6 +57,7 @@ test "a replay leaves the text as the person's own keys did" (keys: List<Key>) {
           app.macros.play("signature")
           _ = app.play_on()
         }
+        :undo => app.undo()
       }
     }
 
