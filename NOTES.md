@@ -14,6 +14,8 @@
 6. One undo takes back a whole run, however it ended, and nothing that I did afterward.
 7. At a prompt, nothing happens until I answer.
 8. Playing a macro while I record never costs me a macro that I had.
+9. A recording holds just what I did and didn't take back, in the order that I did it.
+10. A recording's memory stays in proportion to what was recorded.
 
 ## Other rules
 - A run plays the macros as they were when it began. An edit takes effect in the next run.
@@ -23,6 +25,7 @@
 - A call finds its macro by name when it's reached. If there's none, the run stops there, even inside a repetition until failure, where a misspelled name would otherwise look like success. Running out of steps stops the run in the same way.
 - A macro that's played while recording is stored as a call when it starts.
 - While a macro that has steps is being recorded again, `play` refuses it, and any macro that leads to it through calls, at any depth and whatever their repeats. "Already playing" and "no such macro" come first. It goes by the macros as they are at that `play`, so editing can still make a macro call itself, and so can recording one that's new or empty.
+- `take_back` can go back to the recording's start, and no further. It changes no counter, even one that a run which it takes back had changed.
 - A recording can't start during a run. It can be saved or discarded during one.
 - Saving a recording replaces any macro of that name, even if the recording is empty.
 - A command is only merged with the command just before it, and only while recording. Steps that are given to `define` or `replace_steps` are kept as they are.

@@ -62,6 +62,7 @@ demo/main.stet is a small editor that also uses counters, prompts, cancellation 
 | `Macros<Command>.new(merge)` | `merge` turns two neighboring commands into one, or returns none. That one then works or fails as a whole. Leave it out to merge nothing. |
 | `start_recording(name)`, `stop_recording()`, `discard_recording()` | Stopping saves the macro. Until then, `recording` has its name and steps. |
 | `record(command)` | Notes a command that has just worked. It's ignored outside a recording and during a run, so you can pass every command. |
+| `take_back()` | Removes the latest command or call from the recording, as if it had never been given, and returns whether there was one. Of a merged step, only the last command goes. Prompts and changes to counters stay. It's ignored when `record` is. |
 | `record_prompt(label)` | Marks a place to pause for input. Don't record what's typed for it this time. |
 | `set_counter(name, value)`, `add_to_counter(name, amount)` | Changes a counter now, and records that as a step. |
 | `counter(name)` | Reads a counter. Have one of your commands call it, to type a running number. |
@@ -71,6 +72,8 @@ demo/main.stet is a small editor that also uses counters, prompts, cancellation 
 A `Step` is `:command(command)`, `:call(name, repeat)`, `:prompt(label)`, `:set_counter(name, value)` or `:add_to_counter(name, amount)`. Steps are plain data, which you can show in an editor or save in your own format.
 
 `play` and the calls that change a counter record themselves. So if a key of yours makes one of those calls, don't also pass that key to `record`.
+
+**Call `take_back` once each time that the person undoes** a command that you passed to `record`, or a whole run. If one undo takes back several such commands, call it once for each. Don't call it if there was nothing to undo, or for something that isn't recorded as a command, such as what was typed for `record_prompt`, since it would remove the command before that.
 
 ## Playing
 | Call | What it does |
@@ -84,7 +87,7 @@ A `Step` is `:command(command)`, `:call(name, repeat)`, `:prompt(label)`, `:set_
 
 A run's first event is `:begin_undo_group`, and its last is `:end_undo_group(outcome)`. The outcome has the position where the run stopped, and one of these endings: `:finished`, `:repeated_until_failure`, `:failed`, `:canceled`, `:out_of_steps(budget)`, `:missing_macro(name)` or `:counter_overflow(name)`. The first two mean that all went well.
 
-**Undo** is yours to do. Make all that happens between the two markers one entry, and don't undo until the second has come. Give each edit outside them an entry of its own, or undoing a run would lose what the person did afterward. The example above leaves that out, and the demo shows it.
+**Undo** is yours to do. Make all that happens between the two markers one entry, and don't undo from `play` until the second has come. Give each edit outside them an entry of its own, or undoing a run would lose what the person did afterward. The example above leaves that out, and the demo shows it.
 
 **A failure** ends the innermost `:until_failure` repetition around it, and the macro that called that one goes on. If there's none, it stops the run.
 

@@ -8,6 +8,7 @@ must terminate
 
 import ./calls { has_chain, leads_to }
 import ./counters { Counters }
+import ./history { History }
 import ./outcome
 import ./playback { Playback }
 import ./problem
@@ -36,6 +37,7 @@ pub type Macros<Command: Owned + Copy> {
   counters: Counters = Counters.new(),
   merge: fn(Command, Command) -> Command?,
   pub readonly recording: Recording<Command>? = none,
+  history: History<Command> = History.new(),
   run: Playback<Command>? = none,
 }
   // A run is dropped when it's over. It shares the library, which the next edit would have to copy.
@@ -60,6 +62,7 @@ pub type Macros<Command: Owned + Copy> {
     record_prompt,
     set_counter,
     add_to_counter,
+    take_back,
     play,
   ] { identical(@recording, old @recording) }
 
@@ -197,6 +200,7 @@ pub fn Macros.stop_recording(edit self) fails Problem {
   }
 
   Recording { name, steps } = @recording.take() else fail :not_recording
+  @history = History.new()
   @define(name, steps)
 }
 
@@ -205,6 +209,7 @@ pub fn Macros.discard_recording(edit self) {
   claim @recording is none
 
   @recording = none
+  @history = History.new()
 }
 
 // Notes a command that has just worked. It's ignored if nothing is being recorded, or if a macro is
@@ -269,13 +274,16 @@ pub fn Macros.add_to_counter(edit self, name: Str, amount: Int) fails Problem {
 fn Macros.record_step(edit self, take step: Step<Command>) {
   if @is_playing() { return }
   edit recording = @recording else return
-  if recording.steps.last() is some(:command(earlier))
-      and step is :command(later)
-      and @merge(earlier, later) is some(merged) {
-    recording.steps[recording.steps.size - 1] = :command(merged)
-  } else {
-    recording.steps.push(step)
-  }
+  @history.add(edit recording.steps, step, @merge)
+}
+
+// Removes the latest command or call from the recording, as if it had never been given, and returns
+// whether there was one. Prompts and changes to counters stay. Like `record`, it's ignored outside
+// a recording and during a run, so it can be called for every undo of an edit or a run.
+pub fn Macros.take_back(edit self) -> Bool {
+  if @is_playing() { return false }
+  edit recording = @recording else return false
+  @history.take_back(edit recording.steps, @merge)
 }
 
 // Starts a run, whose events then come from `next`. It takes at most `step_budget` steps. If a

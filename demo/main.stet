@@ -47,10 +47,12 @@ fn App.play_on(edit self) -> Outcome? {
   none
 }
 
-// A run that's paused can't be undone yet, since the rest of it would have no way back.
+// Nothing can be undone during a run. The rest of the run would have no way back, and a recording
+// would keep what was undone.
 fn App.undo(edit self) {
-  if @is_in_undo_group { return }
-  if @undo_stack.pop() is some(earlier) { @buffer = earlier }
+  if @macros.is_playing() { return }
+  @buffer = @undo_stack.pop() else return
+  _ = @macros.take_back()
 }
 
 fn App.type_in(edit self, text: Str) {

@@ -40,6 +40,18 @@ test "what's undone while recording isn't replayed" {
   expect app.buffer.lines == ["ok", "ok"]
 }
 
+test "an undo just after `play` leaves the text and the recording in step" {
+  var app = App.new([""])
+  app.macros.define("m", [:command(:insert("b"))])
+  app.macros.start_recording("new")
+  app.type_in("a")
+  app.macros.play("m")
+  app.undo()
+  with Console = FakeStdout.new() { _ = app.play_on() }
+  expect app.buffer.lines == ["ab"]
+  expect app.macros.recording?.steps is some([:command(:insert("a")), :call("m", _)])
+}
+
 type Key = edit_text(Edit) | down | count(i8) | play_signature | undo
 
 test "a replay leaves the text as the person's own keys did" (keys: List<Key>) {
