@@ -64,3 +64,97 @@ test "nothing is taken back from a recording that has ended" {
   expect not macros.take_back()
   expect macros.steps_of("new") == [typed("ab")]
 }
+
+type Letter = a | b | c
+
+type Act =
+  | type_in(Letter)
+  | other_command
+  | prompt
+  | count
+  | play_to_end
+  | play_and_cancel
+  | take_back
+  | start_again
+
+// Whether two texts join depends on all that's been joined so far, so steps break at odd places.
+fn join_short(earlier: Command, later: Command) -> Command? {
+  if join(earlier, later) is some(:typed(text)) and text.size <= 3 and not text.ends_with("ca") {
+    :typed(text)
+  } else {
+    none
+  }
+}
+
+// The steps that these merge into, worked out from the start.
+fn merged(done: [Step<Command>]) -> List<Step<Command>> {
+  var steps = List<Step<Command>>()
+  for step in done {
+    if (steps.last(), step) is (some(:command(earlier)), :command(later))
+        and join_short(earlier, later) is some(both) {
+      steps[steps.size - 1] = :command(both)
+    } else {
+      steps.push(step)
+    }
+  }
+
+  steps
+}
+
+test "a recording holds just what I did and didn't take back, in order" (acts: List<Act>) {
+  var macros = Macros<Command>.new(join_short), done = List<Step<Command>>(), count = 0
+  macros.define("m", [:prompt("?")])
+  macros.start_recording("new")
+
+  // At the end, everything that's left is taken back too.
+  for act in acts + List.filled(acts.size, Act.take_back) {
+    match act {
+      :type_in(letter) => {
+        macros.record(:typed(letter.name))
+        done.push(typed(letter.name))
+      }
+      :other_command => {
+        macros.record(:u)
+        done.push(:command(:u))
+      }
+      :prompt => {
+        macros.record_prompt("q")
+        done.push(:prompt("q"))
+      }
+      :count => {
+        macros.add_to_counter("n", 1)
+        done.push(:add_to_counter("n", 1))
+        count += 1
+      }
+      :play_to_end | :play_and_cancel => {
+        macros.play("m")
+        while macros.next() is not none { expect not macros.take_back() }
+        if act is :play_to_end { macros.resume() } else { macros.cancel() }
+        expect macros.next() is some(:end_undo_group(_))
+        done.push(:call("m", :times(1)))
+      }
+      :take_back => {
+        latest = done.find_last_where(step => step is :command(_) | :call(_, _))
+        expect macros.take_back() == (latest is not none)
+        if latest is some(at) { _ = done.remove(at) }
+      }
+      :start_again => {
+        macros.discard_recording()
+        macros.start_recording("new")
+        done.clear()
+      }
+    }
+
+    expect recorded(macros) == merged(done) and macros.counter("n") == count
+  }
+}
+
+test "any typing is taken back a letter at a time" (letters: List<Letter>) {
+  var macros = Macros<Command>.new(join_short)
+  macros.start_recording("new")
+  for letter in letters { macros.record(:typed(letter.name)) }
+  for left in reverse 0..letters.size {
+    expect macros.take_back()
+    expect recorded(macros) == merged(letters[..left].map(letter => typed(letter.name)))
+  }
+}
