@@ -65,6 +65,23 @@ test "nothing is taken back from a recording that has ended" {
   expect macros.steps_of("new") == [typed("ab")]
 }
 
+test "a run that's canceled before it begins isn't recorded" {
+  var macros = recording_of(["a"])
+  macros.play("m")
+  macros.cancel()
+  macros.record(:typed("b"))
+  expect recorded(macros) == [typed("ab")]
+  expect macros.take_back() and recorded(macros) == [typed("a")]
+}
+
+test "a macro that was saved before that cancellation is left alone" {
+  var macros = recording_of(["a"])
+  macros.play("m")
+  macros.stop_recording()
+  macros.cancel()
+  expect macros.steps_of("new") == [typed("a"), :call("m", :times(1))]
+}
+
 type Letter = a | b | c
 
 type Act =
