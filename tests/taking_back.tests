@@ -83,14 +83,14 @@ test "a macro that was saved before that cancellation is left alone" {
 }
 
 type Letter = a | b | c
+type Few = Int where 0 <= it <= 3
 
 type Act =
   | type_in(Letter)
   | other_command
   | prompt
   | count
-  | play_to_end
-  | play_and_cancel
+  | play(cancel_after: Few, passes: Few)
   | take_back
   | start_again
 
@@ -118,6 +118,20 @@ fn merged(done: [Step<Command>]) -> List<Step<Command>> {
   steps
 }
 
+// Takes a run's events, cancels it after this many, and returns whether it opened an undo group.
+fn run_opens_group(edit macros: Macros<Command>, cancel_after: Few) -> Bool {
+  var events = 0, has_opened = false
+  while macros.is_playing() {
+    expect not macros.take_back()
+    if events == cancel_after { macros.cancel() }
+    if macros.is_paused() { macros.resume() }
+    if macros.next() == :begin_undo_group { has_opened = true }
+    events += 1
+  }
+
+  has_opened
+}
+
 test "a recording holds just what I did and didn't take back, in order" (acts: List<Act>) {
   var macros = Macros<Command>.new(join_short), done = List<Step<Command>>(), count = 0
   macros.define("m", [:prompt("?")])
@@ -143,12 +157,9 @@ test "a recording holds just what I did and didn't take back, in order" (acts: L
         done.push(:add_to_counter("n", 1))
         count += 1
       }
-      :play_to_end | :play_and_cancel => {
-        macros.play("m")
-        while macros.next() is not none { expect not macros.take_back() }
-        if act is :play_to_end { macros.resume() } else { macros.cancel() }
-        expect macros.next() is some(:end_undo_group(_))
-        done.push(:call("m", :times(1)))
+      :play(cancel_after, passes) => {
+        macros.play("m", :times(passes))
+        if run_opens_group(edit macros, cancel_after) { done.push(:call("m", :times(passes))) }
       }
       :take_back => {
         latest = done.find_last_where(step => step is :command(_) | :call(_, _))
