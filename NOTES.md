@@ -1,9 +1,7 @@
 # Notes
 
 ## Open questions
-- **How far does a failure reach?** SPEC.md says both that playback stops "at the first step that fails" and that "a failure ends the repetition it occurs in". Here a failure ends the nearest repetition that was asked to go *until failure*, with everything inside it, and the macro that called it goes on. If there's no such repetition, it ends the whole run. So a failure in "repeat 5 times" also stops that macro's caller, whose later steps would otherwise run on work that's half done.
-- **Is the closing undo marker "issued"?** SPEC.md says that nothing is issued after a cancellation. Here that means no command, no prompt and no change to a counter. An undo group that's open still gets its closing marker, or the person's later edits would be undone with the run.
-- **Should a run that fails or is canceled stay in a recording?** SPEC.md says that playing while recording stores one call, so here it does, however the run ends. The replay can then differ from what the person did (rule 1). It plays in full a macro that they canceled, even before its first step, and if a call fails again, it never reaches what they typed after it. The other way is to keep the call only if its run ends well, as a command is only recorded if it worked.
+- **What about a key that's pressed between `play` and the run's first event?** It counts as during the run, so it isn't recorded, and that stays so if the run is then canceled before it begins. Rule 9 would have it recorded, but "nothing is recorded during a run" was left as it was. A program that calls `next` straight after `play`, as the demo does, never meets this. The other way is to hold such keys back, and record them if the run never begins.
 
 ## What must always hold
 1. A macro does what I did, in the order that I did it, as many times as I asked.
@@ -18,12 +16,15 @@
 10. A recording's memory stays in proportion to what was recorded.
 
 ## Other rules
+- A failure ends the nearest repetition that was asked to go until failure, with everything inside it, and the macro that called it goes on. If there's none, it ends the whole run, so a failure in "repeat 5 times" also stops that macro's caller.
+- After a cancellation there's no command, no prompt and no change to a counter, but an undo group that's open still gets its closing marker.
 - A run plays the macros as they were when it began. An edit takes effect in the next run.
 - One run plays at a time, and `play` is refused until its closing marker has been taken.
 - A run that takes exactly its budget of steps finishes. A pass through an empty macro costs one step, and has the position of step 1.
 - Repeating 0 times does nothing, and the run is an empty undo group. The macro still has to exist, even for a call.
 - A call finds its macro by name when it's reached. If there's none, the run stops there, even inside a repetition until failure, where a misspelled name would otherwise look like success. Running out of steps stops the run in the same way.
-- A macro that's played while recording is stored as a call when it starts.
+- A macro that's played while recording is stored as a call at `play`. Once the run has opened its undo group, the call stays, however the run ends. A person who doesn't want it undoes it.
+- Canceling a run before its first event removes its call, so that the next command can merge with the one before. A macro that was saved in between keeps the call.
 - While a macro that has steps is being recorded again, `play` refuses it, and any macro that leads to it through calls, at any depth and whatever their repeats. "Already playing" and "no such macro" come first. It goes by the macros as they are at that `play`, so editing can still make a macro call itself, and so can recording one that's new or empty.
 - `take_back` can go back to the recording's start, and no further. It changes no counter, even one that a run which it takes back had changed.
 - A recording can't start during a run. It can be saved or discarded during one.

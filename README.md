@@ -89,6 +89,8 @@ A run's first event is `:begin_undo_group`, and its last is `:end_undo_group(out
 
 **Undo** is yours to do. Make all that happens between the two markers one entry, and don't undo from `play` until the second has come. Give each edit outside them an entry of its own, or undoing a run would lose what the person did afterward. The example above leaves that out, and the demo shows it.
 
+**While recording,** a run that has opened its undo group stays in the recording as one call, however it ends. The replay plays that call in full, even if the run failed or was canceled partway, so a person who doesn't want it should undo it. A run that's canceled before its first event leaves nothing, and needs no `take_back`. Nothing else is recorded from `play` on, so take the opening marker before you accept another key.
+
 **A failure** ends the innermost `:until_failure` repetition around it, and the macro that called that one goes on. If there's none, it stops the run.
 
 **The step budget** is 100,000 unless you pass another. Every step that's taken counts, at any depth and in every pass, including a call. Calls are never held on the native stack, so a macro may call itself as deeply as the budget allows.

@@ -64,6 +64,7 @@ pub type Macros<Command: Owned + Copy> {
     add_to_counter,
     take_back,
     play,
+    cancel,
   ] { identical(@recording, old @recording) }
 
   // A run keeps to the macros that it began with, and only `next` spends its budget.
@@ -76,7 +77,7 @@ pub type Macros<Command: Owned + Copy> {
   }
 
   // Nothing that happens during a run gets into a recording.
-  claim every pub method except [stop_recording, discard_recording] {
+  claim every pub method except [stop_recording, discard_recording, cancel] {
     if (old self).is_playing() { identical(@recording, old @recording) }
   }
 
@@ -479,7 +480,8 @@ pub fn Macros.resume(edit self, take input: Command? = none) fails Problem {
 }
 
 // Stops the run, if there is one. A command that's under way still needs its report, and `next`
-// then gives only the marker that closes the undo group, if one was opened.
+// then gives only the marker that closes the undo group, if one was opened. If none was, the run's
+// call is removed from the recording.
 pub fn Macros.cancel(edit self) {
   claim @has_stopped()
   claim @is_report_due() == (old self).is_report_due()
@@ -491,9 +493,17 @@ pub fn Macros.cancel(edit self) {
     @ending() == :canceled and @position() == (old self).position()
   }
 
+  // A run that has opened its undo group stays in the recording.
+  claim if not (old self).is_starting() { identical(@recording, old @recording) }
+
   edit run = @run else return
   run.cancel()
-  if run.is_over() { @run = none }
+  if run.is_over() {
+    @run = none
+
+    // No recording can start or grow during a run, so if there is one, it ends with this call.
+    _ = @take_back()
+  }
 }
 
 // The step that's being carried out, or else the one that comes next. Once a run has stopped early,
