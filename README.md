@@ -75,6 +75,8 @@ A `Step` is `:command(command)`, `:call(name, repeat)`, `:prompt(label)`, `:set_
 
 **Call `take_back` once each time that the person undoes** a command that you passed to `record`, or a whole run. If one undo takes back several such commands, call it once for each. Don't call it if there was nothing to undo, or for something that isn't recorded as a command, such as what was typed for `record_prompt`, since it would remove the command before that.
 
+A recording keeps each command once as it was given, beside its merged steps. `take_back` merges the rest of that step again, so it takes about as long as recording that step and those after it did.
+
 ## Playing
 | Call | What it does |
 |-|-|
@@ -100,7 +102,9 @@ A call that's refused fails with a `Problem`, and changes nothing. NOTES.md has 
 ## What's proved
 **Recording and editing**
 - While you record, each command, prompt and change to a counter is added at the end, just as it was given. A command replaces the one before it exactly when `merge` joins the two, and then with `merge`'s answer.
-- Playing a macro while recording adds one call to the recording, and nothing is added while the run lasts.
+- Playing a macro while recording adds one call to the recording, and nothing is added while the run lasts. Canceling removes that call if the run has had no event, and otherwise leaves it.
+- `take_back` removes just the latest command or call that was given, and returns true. If there's none, or a run is playing, it returns false and changes nothing.
+- After any calls, a recording's steps are what was given and not removed in one of those two ways, merged in order from the start.
 - While a macro that has steps is being recorded again, `play` refuses exactly those macros from which a chain of calls leads to it, and that macro itself.
 - `define`, `replace_steps`, `remove` and `stop_recording` store or remove exactly the steps that they should, and leave every other macro alone. No other call changes a macro, and none changes the macros of a run that has begun.
 - `names` lists each macro once, in sorted order.
@@ -120,9 +124,12 @@ The claims on playing compare each call with script.stet, which writes a run out
 - Record any commands with no merging, and play them n times with enough budget. The run finishes, and issues exactly those commands n times over.
 - For any macros, a run of n passes that finishes has issued exactly the commands of its calls and repeats, in order. One that stops early has issued the start of that list.
 
+It also proves that `record` and then `take_back`, or `play` and then `cancel`, leave a recording as it was.
+
 ### Where the proofs stop
 - They're checked with Int or the demo's edits as the command type, and with the default `merge` or the demo's. The package never looks inside a command.
-- Whether your `merge` keeps the meaning of two commands, and whether your undo takes back a group, is up to you. The demo's are only tested.
+- Whether your `merge` keeps the meaning of two commands, and whether your undo takes back a group and calls `take_back` when it should, is up to you. The demo's are only tested.
+- A recording's memory and the time that `take_back` takes were only measured.
 - The wording of positions, outcomes and problems is only tested, including how a long position is shortened. So are the defaults of `repeat` and `step_budget`.
 
-The tests also compare playback with a plain recursive interpreter, on generated macros with failures, cancellations, answers, and changes to counters and macros during the run.
+The tests also compare playback with a plain recursive interpreter, on generated macros with failures, cancellations, answers, and changes to counters and macros during the run. They compare a recording with a plain list in the same way.

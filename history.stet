@@ -5,9 +5,11 @@ import ./steps { Step }
 // A merged step is worked out again from its commands. Keeping each of its earlier versions would
 // take memory in proportion to the square of its length.
 pub type History<Command: Owned + Copy> {
-  given: List<Step<Command>> = [],
+  pub readonly given: List<Step<Command>> = [],
   starts: List<Size> = [],  // Where each of the recording's steps begins in `given`.
 }
+  claim @starts.is_sorted() and every start in @starts { start <= @given.size }
+  claim @given.is_empty() or @starts.first() == 0
 
 pub fn History.new() -> History<Command> { History {} }
 
@@ -18,10 +20,16 @@ pub fn History.add(
   take step: Step<Command>,
   merge: fn(Command, Command) -> Command?,
 ) {
+  proved require steps.size == @step_count()
+
+  claim steps.size == @step_count()
+  claim identical(@given, old @given + [old step])
+  claim if (old self).explains(old steps, merge) { @explains(steps, merge) }
+
   if steps.last() is some(:command(earlier))
       and step is :command(later)
-      and merge(earlier, later) is some(merged) {
-    steps[steps.size - 1] = :command(merged)
+      and merge(earlier, later) is some(both) {
+    steps[steps.size - 1] = :command(both)
   } else {
     steps.push(step)
     @starts.push(@given.size)
@@ -36,12 +44,61 @@ pub fn History.take_back(
   edit steps: List<Step<Command>>,
   merge: fn(Command, Command) -> Command?,
 ) -> Bool {
+  proved require steps.size == @step_count()
+
+  claim steps.size == @step_count()
+  claim match (old @given).find_last_where(step => step is :command(_) | :call(_, _)) {
+    some(at) => result and identical(@given, (old @given).without(at))
+    none => not result and identical(self, old self) and identical(steps, old steps)
+  }
+
+  claim if (old self).explains(old steps, merge) { @explains(steps, merge) }
+
   latest = @given.find_last_where(step => step is :command(_) | :call(_, _)) else return false
   _ = @given.remove(latest)
   kept = @starts.partition_point(start => start <= latest) - 1
   rest = @given.split_off(@starts[kept])
   @starts.truncate(kept)
   steps.truncate(kept)
-  for step in take rest { @add(edit steps, step, merge) }
+  spec all = rest
+  spec before = @given
+  for done, step in take rest {
+    invariant steps.size == @step_count() and identical(@given, before + all[..done])
+    invariant if (old self).explains(old steps, merge) { @explains(steps, merge) }
+
+    @add(edit steps, step, merge)
+  }
+
   true
+}
+
+pub spec fn History.step_count(self) -> Int { @starts.size }
+
+// Whether these steps are what was given, merged, and each can be gone back to.
+pub spec fn History.explains(
+  self,
+  steps: [Step<Command>],
+  merge: fn(Command, Command) -> Command?,
+) -> Bool {
+  identical(steps, merged(@given, merge))
+    and @starts.size == steps.size
+    and every at, start in @starts { identical(steps[..at], merged(@given[..start], merge)) }
+}
+
+// The steps that these come to, when each command is merged into the step before it if it can be.
+spec fn merged<Command: Owned>(
+  given: [Step<Command>],
+  merge: fn(Command, Command) -> Command?,
+) -> [Step<Command>] {
+  decreases given.size
+
+  last = given.last() else return []
+  before = merged(given[..given.size - 1], merge)
+  if before.last() is some(:command(earlier))
+      and last is :command(later)
+      and merge(earlier, later) is some(both) {
+    before[..before.size - 1] + [Step.command(both)]
+  } else {
+    before + [last]
+  }
 }

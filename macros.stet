@@ -43,6 +43,30 @@ pub type Macros<Command: Owned + Copy> {
   // A run is dropped when it's over. It shares the library, which the next edit would have to copy.
   claim @run is not some(run) or not run.is_over()
 
+  claim @history.step_count() == (@recording?.steps.size else 0)
+
+  // A recording holds just what it was given and wasn't taken back, in order.
+  claim every pub method {
+    if (old self).is_faithful() { @is_faithful() }
+  }
+
+  claim every pub method except [
+    stop_recording,
+    discard_recording,
+    record,
+    record_prompt,
+    set_counter,
+    add_to_counter,
+    take_back,
+    play,
+    cancel,
+  ] { identical(@given(), (old self).given()) }
+
+  // Until a run begins, its call is the last thing that a recording was given.
+  claim if @recording is not none and @run is some(run) and not run.is_undo_group_open() {
+    @history.given.last() is some(:call(_, _))
+  }
+
   // Each part of the state is changed only by the calls that are about it.
   claim every pub method except [define, replace_steps, remove, stop_recording] {
     identical(@library, old @library)
@@ -100,6 +124,7 @@ pub type Macros<Command: Owned + Copy> {
 pub fn Macros.new(take merge: fn(Command, Command) -> Command? = never_merge) -> Macros<Command> {
   claim result.recording is none and not result.is_playing() and identical(result.merge, old merge)
   claim every name: Text { result.steps_of(name) is none and result.counter(name) == 0 }
+  claim result.is_faithful()
 
   Macros { library: Frozen.of(Map()), merge }
 }
@@ -173,7 +198,10 @@ pub fn Macros.start_recording(edit self, name: Str) fails Problem {
   claim if fails {
     identical(self, old self)
   } else {
-    @recording is some(started) and started.name == name and started.steps.is_empty()
+    @recording is some(started)
+      and started.name == name
+      and started.steps.is_empty()
+      and @given().is_empty()
   }
 
   claim if fails {
@@ -227,6 +255,8 @@ pub fn Macros.record(edit self, take command: Command) {
   } else {
     @has_noted(:command(old command), since: old self)
   }
+
+  claim @was_given(:command(old command), since: old self)
 
   @record_step(:command(command))
 }
@@ -282,6 +312,15 @@ fn Macros.record_step(edit self, take step: Step<Command>) {
 // whether there was one. Prompts and changes to counters stay. Like `record`, it's ignored outside
 // a recording and during a run, so it can be called for every undo of an edit or a run.
 pub fn Macros.take_back(edit self) -> Bool {
+  spec before = (old self).given()
+  spec latest = before.find_last_where(step => step is :command(_) | :call(_, _))
+
+  claim if latest is some(at) and not (old self).is_playing() {
+    result and identical(@given(), before.without(at)) and @recording?.name == old @recording?.name
+  } else {
+    not result and identical(self, old self)
+  }
+
   if @is_playing() { return false }
   edit recording = @recording else return false
   @history.take_back(edit recording.steps, @merge)
@@ -493,8 +532,13 @@ pub fn Macros.cancel(edit self) {
     @ending() == :canceled and @position() == (old self).position()
   }
 
-  // A run that has opened its undo group stays in the recording.
-  claim if not (old self).is_starting() { identical(@recording, old @recording) }
+  // A run stays in the recording only if it has opened its undo group.
+  claim if (old self).is_starting() and old @recording is some(before) {
+    @recording?.name == before.name
+      and identical(@given(), (old self).given()[..(old self).given().size - 1])
+  } else {
+    identical(@recording, old @recording) and identical(@given(), (old self).given())
+  }
 
   edit run = @run else return
   run.cancel()
@@ -520,13 +564,31 @@ pub fn position_text(position: [Place]) -> Text { outcome.position_text(position
 // Whether the recording has gained just this step, at its end. If there was no recording, or a
 // macro was playing, it has to have gained nothing.
 pub spec fn Macros.has_noted(self, step: Step<Command>, since: Macros<Command>) -> Bool {
-  if since.recording is some(before) and not since.is_playing() {
-    @recording is some(after)
-      and after.name == before.name
-      and identical(after.steps, before.steps + [step])
+  @was_given(step, since)
+    and if since.recording is some(before) and not since.is_playing() {
+      @recording is some(after)
+        and after.name == before.name
+        and identical(after.steps, before.steps + [step])
+    } else {
+      identical(@recording, since.recording)
+    }
+}
+
+// The same, of what the recording was given.
+pub spec fn Macros.was_given(self, step: Step<Command>, since: Macros<Command>) -> Bool {
+  if since.recording is not none and not since.is_playing() {
+    identical(@given(), since.given() + [step])
   } else {
-    identical(@recording, since.recording)
+    identical(@given(), since.given())
   }
+}
+
+// All that the recording was given and that wasn't taken back, in order, with nothing merged.
+pub spec fn Macros.given(self) -> [Step<Command>] { @history.given }
+
+// Whether the recording's steps are just what it was given, merged.
+pub spec fn Macros.is_faithful(self) -> Bool {
+  @history.explains(@recording?.steps else [], @merge)
 }
 
 // Whether playing this macro could reach steps that saving the recording would replace.

@@ -85,6 +85,28 @@ pub fn play_through(take macros: Macros<Int>, name: Str, times: Size, step_budge
   }
 }
 
+// A command that's taken back leaves the recording as if it had never been given.
+pub fn record_and_take_back(edit macros: Macros<Int>, command: Int) {
+  proved require macros.is_faithful()
+
+  claim identical(macros.recording, old macros.recording)
+  claim identical(macros.given(), (old macros).given())
+
+  macros.record(command)
+  _ = macros.take_back()
+}
+
+// So does a run that's canceled before it begins.
+pub fn play_and_cancel(edit macros: Macros<Int>, name: Str, repeat: Repeat) {
+  proved require macros.is_faithful()
+
+  claim identical(macros.recording, old macros.recording)
+  claim identical(macros.given(), (old macros).given())
+
+  macros.play(name, repeat)
+  macros.cancel()
+}
+
 // The commands that a step stands for, with calls followed this deep, and with `endless` passes for
 // a repetition until failure. The law puts both limits out of the budget's reach.
 spec fn commands_of(library: Library<Int>, step: Step<Int>, depth: Int, endless: Int) -> [Int] {
