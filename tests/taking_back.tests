@@ -82,6 +82,18 @@ test "a macro that was saved before that cancellation is left alone" {
   expect macros.steps_of("new") == [typed("a"), :call("m", :times(1))]
 }
 
+// This would run out of time if each call went through the whole recording.
+test "a long recording can be taken back to its start" {
+  var macros = recording_of([])
+  for _ in 0..50_000 {
+    for command in [Command.typed("a"), :typed("b"), :u] { macros.record(command) }
+  }
+
+  var count = 0
+  while macros.take_back() { count += 1 }
+  expect count == 150_000 and recorded(macros).is_empty()
+}
+
 type Letter = a | b | c
 type Few = Int where 0 <= it <= 3
 
