@@ -1,7 +1,7 @@
 # Notes
 
 ## Open questions
-- **What about a key that's pressed between `play` and the run's first event?** It counts as during the run, so it isn't recorded, and that stays so if the run is then canceled before it begins. Rule 9 would have it recorded, but "nothing is recorded during a run" was left as it was. A program that calls `next` straight after `play`, as the demo does, never meets this. The other way is to hold such keys back, and record them if the run never begins.
+- **Does an earlier stop survive a run that's canceled during its last command, if that works?** The ticket says that such a run "leaves no stop". Here the earlier one stays, as it does after a run that finishes, since nothing replaces it. The other way is to forget it.
 
 ## What must always hold
 1. A macro does what I did, in the order that I did it, as many times as I asked.
@@ -14,12 +14,14 @@
 8. Playing a macro while I record never costs me a macro that I had.
 9. A recording holds just what I did and didn't take back, in the order that I did it.
 10. A recording's memory stays in proportion to what was recorded.
+11. However often a run is canceled or runs out of steps, taking it up again does just what the unbroken run would have done. No step is done twice, and none is lost unless I skip it.
+12. I'm never taken into the middle of a macro that has changed since its run began.
 
 ## Other rules
 - A failure ends the nearest repetition that was asked to go until failure, with everything inside it, and the macro that called it goes on. If there's none, it ends the whole run, so a failure in "repeat 5 times" also stops that macro's caller.
 - After a cancellation there's no command, no prompt and no change to a counter, but an undo group that's open still gets its closing marker.
-- A run plays the macros as they were when it began. An edit takes effect in the next run.
-- One run plays at a time, and `play` is refused until its closing marker has been taken.
+- A run plays the macros as they were when it began. An edit takes effect in the next run, which may be one that's taken up.
+- One run plays at a time, and `play` and `take_up` are refused until its closing marker has been taken.
 - A run that takes exactly its budget of steps finishes. A pass through an empty macro costs one step, and has the position of step 1.
 - Repeating 0 times does nothing, and the run is an empty undo group. The macro still has to exist, even for a call.
 - A call finds its macro by name when it's reached. If there's none, the run stops there, even inside a repetition until failure, where a misspelled name would otherwise look like success. Running out of steps stops the run in the same way.
@@ -34,6 +36,13 @@
 - A command that's under way at a cancellation still needs its report. The run then counts as canceled, whatever the report says.
 - A prompt and its input count as one step. Input that fails is a failure of that step.
 - Whatever the person does during a pause is inside the run's undo group. Nothing that they do is recorded from `play` until the closing marker is taken, even after a cancellation.
+- A key that's pressed between `play` and the run's first event isn't recorded, even if the run is then canceled before it begins.
 - Counters are shared by all macros, start at 0 and keep their values between runs. Nothing is rolled back when a run fails or is canceled.
 - A step that would overflow a 64-bit counter leaves it as it was, and stops the run, even inside a repetition until failure.
 - In words, a position of up to five places is shown in full, outermost first. A longer one shows its two outermost and two innermost places, and how many are between them.
+- A run that ends in any way but "finished" leaves a stop at its closing marker, in place of any earlier one. That includes one that "repeated until a failure". A run that's played and leaves no stop keeps the earlier one.
+- The stop is at the outcome's position, unless a command was under way at a cancellation and then worked. Then it's at the next step, and if there's none, the run leaves no stop. A prompt's answer counts as such a command once it's been issued. Before that it's dropped, and the prompt asks afresh.
+- A run that's taken up keeps its passes' numbers and its callers, and has its own undo group and budget. What's skipped costs nothing, and neither do the calls that it's already inside.
+- Taking up uses up the stop at the opening marker, so canceling before that leaves the stop as it was. Forgetting the stop doesn't affect a run that has been played or taken up.
+- `take_up` is refused during a run, then while recording, then if there's no stop, and then if a macro in the stop's position has been defined, edited, removed or saved over since that run was played or last taken up. That's so even if its steps are the same, or a skip would leave it at once. An edit that was refused doesn't count.
+- A repetition until failure ends after the last pass that a `Size` can number, as a counted one ends. It would take 2^56 passes and more than one run to get there.
