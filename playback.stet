@@ -41,19 +41,6 @@ pub type Playback<Command: Owned + Copy> {
     else => not @position.is_empty()
   }
 
-  // Each pass takes at least one step, so the budget also keeps a count of passes from overflowing.
-  claim every place in @position {
-    if @phase is :starting | :ready | :closing(_) {
-      place.pass <= @steps_taken
-    } else {
-      place.pass < @steps_taken
-    }
-  }
-
-  // So does each call.
-  claim @position.size
-    <= @steps_taken + if @phase is :starting | :ready | :closing(_) { 1 } else { 0 }
-
   // A run only waits for the caller at a command or a prompt.
   claim if @phase is :paused | :answered(_) | :awaiting_report {
     @script().step_at(@position) is some(:command(_) | :prompt(_))
@@ -178,7 +165,7 @@ fn Playback.take_step(edit self, edit counters: Counters) -> Event<Command>? {
 }
 
 fn Playback.call(edit self, name: Str, repeat: Repeat) {
-  proved require @has_taken_step() and @phase is :ready
+  proved require @phase is :ready
   proved require @script().step_at(@position) is some(:call(called, how))
     and called == name
     and how == repeat
@@ -223,7 +210,7 @@ pub fn Playback.cancel(edit self) {
 
 // A failure ends the innermost repetition that's waiting for one, or else the whole run.
 fn Playback.end_repetition(edit self) {
-  proved require @has_taken_step()
+  proved require @phase is :awaiting_report
 
   match @position.find_last_where(place => place.repeat is :until_failure) {
     none => @phase = :closing(:failed)
@@ -238,8 +225,6 @@ fn Playback.end_repetition(edit self) {
 
 // Moves on from the current step, which is done, and leaves each macro that has nothing left.
 fn Playback.advance(edit self) {
-  proved require @has_taken_step()
-
   claim @ahead() == (old self).script().after(old @position)
 
   @phase = :ready
@@ -268,15 +253,8 @@ fn Playback.advance(edit self) {
 fn has_another_pass(place: Place) -> Bool {
   match place.repeat {
     :times(count) => place.pass + 1 < count
-    :until_failure => true
+    :until_failure => place.pass < Size.largest()  // No single run's budget reaches this.
   }
-}
-
-// Whether there's a current step, and it has been paid for from the budget.
-spec fn Playback.has_taken_step(self) -> Bool {
-  @phase is :ready | :paused | :awaiting_report
-    and @position.size <= @steps_taken
-    and every place in @position { place.pass < @steps_taken }
 }
 
 pub spec fn Playback.has_stopped(self) -> Bool { @phase is :canceling | :closing(_) | :over }

@@ -5,6 +5,7 @@
 part proofs/proved
 
 import ./macros { Macros, Outcome, Place, Progress, Repeat, Script, Step }
+import ./script { horizon }
 import ./steps { Library }
 
 pub data Run { commands: List<Int>, outcome: Outcome }
@@ -33,8 +34,8 @@ pub fn record_and_replay(commands: [Int], times: Size, step_budget: Size) -> Run
     macros.script().library,
     macros.script().library["m"],
     commands,
-    step_budget,
-    step_budget + 1,
+    horizon - 1,
+    horizon,
   )
   play_through(macros, "m", times, step_budget)
 }
@@ -45,7 +46,7 @@ pub fn play_through(take macros: Macros<Int>, name: Str, times: Size, step_budge
   proved require not macros.leads_to_replaced_steps(name)
 
   spec library = (old macros).script().library
-  spec wanted = commands_of(library, :call(name, :times(times)), step_budget + 1, step_budget + 1)
+  spec wanted = commands_of(library, :call(name, :times(times)), horizon, horizon)
 
   claim never panics
   claim terminates
@@ -63,6 +64,10 @@ pub fn play_through(take macros: Macros<Int>, name: Str, times: Size, step_budge
   macros.play(name, :times(times), step_budget)
   spec script = macros.script()
   proof passes_hold(script, [], name, :times(times), 0)
+  prove commands_at(script, macros.ahead()) == wanted by {
+    unfold commands_of(library, :call(name, :times(times)), horizon, horizon) 1
+  }
+
   proof if should_finish { plain_passes(script, name, times, 0) }
   _ = macros.next()
   loop {

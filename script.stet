@@ -65,17 +65,18 @@ pub spec fn Script.step_count(self, name: Str) -> Int {
   if @library.get(name) is some(steps) { max(steps.size, 1) } else { 0 }
 }
 
-// Endless passes and endless calls are only written out until they're past the budget.
+// Endless passes and endless calls are only written out until they're past any budget. So a run is
+// written out in the same way whatever its budget is.
+pub const horizon: Int = Size.largest() + 1
+
 pub spec fn Script.pass_count(self, repeat: Repeat) -> Int {
   match repeat {
     :times(count) => count
-    :until_failure => @step_budget + 1
+    :until_failure => horizon
   }
 }
 
-pub spec fn Script.depth_left(self, callers: [Place]) -> Int {
-  max(@step_budget + 1 - callers.size, 0)
-}
+pub spec fn Script.depth_left(self, callers: [Place]) -> Int { max(horizon - callers.size, 0) }
 
 // How far a run has got.
 pub spec data Progress { ahead: [[Place]], steps_left: Int, counters: SpecMap<Text, Int> }

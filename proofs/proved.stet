@@ -24,12 +24,7 @@ proof fn unattended_steps_are_no_commands(script: Script<Int>, now: Progress) {
 // The commands of one pass through these steps.
 spec fn body_of(script: Script<Int>, callers: [Place], steps: [Step<Int>]) -> [Int] {
   steps.flat_map(
-    inner => commands_of(
-      script.library,
-      inner,
-      script.depth_left(callers) - 1,
-      script.step_budget + 1,
-    )
+    inner => commands_of(script.library, inner, script.depth_left(callers) - 1, horizon)
   )
 }
 
@@ -70,12 +65,8 @@ proof fn steps_hold(script: Script<Int>, callers: [Place], place: Place, step: I
     position = callers + [Place { ..place, step }]
     if steps[step] is :call(name, repeat) { passes_hold(script, position, name, repeat, 0) }
 
-    prove commands_at(script, script.step(position)) == commands_of(
-      script.library,
-      steps[step],
-      script.depth_left(position),
-      script.step_budget + 1,
-    )
+    prove commands_at(script, script.step(position))
+      == commands_of(script.library, steps[step], script.depth_left(position), horizon)
     steps_hold(script, callers, place, step + 1)
     commands_at_join(script, script.step(position), script.steps(callers, place, step + 1))
   }
