@@ -14,6 +14,7 @@ import ./playback { Playback }
 import ./problem
 import ./script
 import ./steps { Library }
+import ./stop { Stop }
 
 pub type Ending = outcome.Ending
 pub type Event<Command: Owned> = playback.Event<Command>
@@ -39,6 +40,9 @@ pub type Macros<Command: Owned + Copy> {
   pub readonly recording: Recording<Command>? = none,
   history: History<Command> = History.new(),
   run: Playback<Command>? = none,
+  stop: Stop? = none,
+  // Whether the latest closing marker left a stop. The outcome doesn't say, for a canceled run.
+  pub readonly last_run_left_stop: Bool = false,
 }
   // A run is dropped when it's over. It shares the library, which the next edit would have to copy.
   claim @run is not some(run) or not run.is_over()
@@ -456,7 +460,12 @@ pub fn Macros.next(edit self) -> Event<Command>? fails Problem {
 
   edit run = try @run
   event = run.next(edit @counters)
-  if run.is_over() { @run = none }
+  if run.is_over() {
+    @last_run_left_stop = not run.position.is_empty()
+    if @last_run_left_stop { @stop = Stop { position: run.position } }
+    @run = none
+  }
+
   event
 }
 
@@ -555,6 +564,12 @@ pub fn Macros.cancel(edit self) {
 pub fn Macros.position(self) -> [Place] {
   if @run is some(run) { run.position } else { [] }
 }
+
+// Where a run that didn't finish can be taken up, or none if there's no such stop.
+pub fn Macros.stop_position(self) -> [Place]? { (try @stop).position[..] }
+
+// Call this when the person undoes the run that left the stop.
+pub fn Macros.forget_stop(edit self) { @stop = none }
 
 // Words a position for a status line.
 pub fn position_text(position: [Place]) -> Text { outcome.position_text(position) }

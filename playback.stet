@@ -26,18 +26,21 @@ type Phase<Command: Owned> =
 pub type Playback<Command: Owned + Copy> {
   // The macros as they were when the run began, so that an edit can't move a step from under it.
   library: Frozen<Library<Command>>,
+  // Once the run is over, this is where it could be taken up, or is empty if it leaves no stop.
   pub readonly position: List<Place>,
   phase: Phase<Command>,
   step_budget: Size,
   steps_taken: Size = 0,
+  // The run was canceled during a command that then worked, so its stop is past that step.
+  pub readonly is_step_done: Bool = false,
 }
   claim @steps_taken <= @step_budget
   claim every place in @position { @library.has(place.macro_name) }
 
   // A run that's under way is always at some step, and one that stops early says which.
   claim match @phase {
-    :starting => true
-    :closing(:finished) | :over => @position.is_empty()
+    :starting | :over => true
+    :closing(:finished) => @position.is_empty()
     else => not @position.is_empty()
   }
 
@@ -91,7 +94,8 @@ pub fn Playback.next(edit self, edit counters: Counters) -> Event<Command>? fail
       }
       :awaiting_report | :canceling => fail :report_due
       :closing(ending) => {
-        outcome = Outcome { ending, position: replace(edit @position, []) }
+        outcome = Outcome { ending, position: @position }
+        if @is_step_done { @advance() }
         @phase = :over
         return :end_undo_group(outcome)
       }
@@ -184,7 +188,10 @@ fn Playback.call(edit self, name: Str, repeat: Repeat) {
 pub fn Playback.report(edit self, succeeded: Bool) fails Problem {
   match @phase {
     :awaiting_report => if succeeded { @advance() } else { @end_repetition() }
-    :canceling => @phase = :closing(:canceled)
+    :canceling => {
+      @phase = :closing(:canceled)
+      @is_step_done = succeeded
+    }
     else => fail :no_report_due
   }
 }

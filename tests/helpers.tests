@@ -1,5 +1,5 @@
 // In these tests a command is a letter, and a capital is one that fails.
-import macros { Macros, Repeat, Step }
+import macros { Macros, Repeat, Step, position_text }
 
 pub fn commands(letters: Str) -> List<Step<Char>> {
   letters.char_list().map(letter => :command(letter))
@@ -53,4 +53,22 @@ pub fn one_macro(steps: List<Step<Char>>) -> Macros<Char> {
   var macros = Macros<Char>.new()
   macros.define("m", steps)
   macros
+}
+
+pub fn stop_text(macros: Macros<Char>) -> Text {
+  if macros.stop_position() is some(position) { position_text(position) } else { "no stop" }
+}
+
+// Takes this many commands that work, and then cancels while the next is under way.
+pub fn cancel_during(edit macros: Macros<Char>, earlier: Size, succeeded: Bool) -> Text {
+  _ = macros.next()
+  for _ in 0..earlier {
+    _ = macros.next()
+    macros.report(succeeded: true)
+  }
+
+  _ = macros.next()
+  macros.cancel()
+  macros.report(succeeded)
+  drain(edit macros)
 }
