@@ -40,6 +40,7 @@ pub type Macros<Command: Owned + Copy> {
   pub readonly recording: Recording<Command>? = none,
   history: History<Command> = History.new(),
   run: Playback<Command>? = none,
+  edited_during_run: Set<Text> = Set(),  // The names, for the stop that the run may leave.
   stop: Stop? = none,
   // Whether the latest closing marker left a stop. The outcome doesn't say, for a canceled run.
   pub readonly last_run_left_stop: Bool = false,
@@ -153,6 +154,7 @@ pub fn Macros.define(edit self, name: Str, take new_steps: List<Step<Command>>) 
     other == name or identical(@steps_of(other), (old self).steps_of(other))
   }
 
+  @note_edit(name)
   @library.edit_value(library => library[name] = new_steps)
 }
 
@@ -193,7 +195,13 @@ pub fn Macros.remove(edit self, name: Str) -> List<Step<Command>>? {
     other == name or identical(@steps_of(other), (old self).steps_of(other))
   }
 
+  @note_edit(name)
   @library.edit_value(library => library.swap_remove(name))
+}
+
+fn Macros.note_edit(edit self, name: Str) {
+  if @is_playing() { @edited_during_run.add(name) }
+  if edit @stop is some(stop) { stop.edited.add(name) }
 }
 
 // A macro that already has this name is kept until the recording is saved.
@@ -375,9 +383,21 @@ pub fn Macros.play(
 
   @record_step(:call(name, repeat))
   @run = Playback.new(@library, name, repeat, step_budget)
+  @edited_during_run = Set()
 }
 
-// True from `play` until `next` has returned the run's last event.
+// Starts a run from the stop, with the macros and counters as they are now. It has its own undo
+// group and budget, and uses up the stop at its opening marker.
+pub fn Macros.take_up(edit self, step_budget: Size = default_step_budget) fails Problem {
+  if @is_playing() { fail :already_playing }
+  if @recording is not none { fail :already_recording }
+  stop = @stop else fail :no_stop
+  if stop.edited_macro() is some(name) { fail :edited_since_run(name) }
+  @run = Playback.take_up(@library, stop.position, step_budget)
+  @edited_during_run = Set()
+}
+
+// True from `play` or `take_up` until `next` has returned the run's last event.
 pub fn Macros.is_playing(self) -> Bool { @run is not none }
 
 // True from a prompt until `resume` or `cancel`.
@@ -460,9 +480,13 @@ pub fn Macros.next(edit self) -> Event<Command>? fails Problem {
 
   edit run = try @run
   event = run.next(edit @counters)
+  if event is some(:begin_undo_group) and run.is_taken_up { @stop = none }
   if run.is_over() {
     @last_run_left_stop = not run.position.is_empty()
-    if @last_run_left_stop { @stop = Stop { position: run.position } }
+    if @last_run_left_stop {
+      @stop = Stop { position: run.position, edited: @edited_during_run }
+    }
+
     @run = none
   }
 

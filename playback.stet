@@ -31,6 +31,7 @@ pub type Playback<Command: Owned + Copy> {
   phase: Phase<Command>,
   step_budget: Size,
   steps_taken: Size = 0,
+  pub readonly is_taken_up: Bool = false,
   // The run was canceled during a command that then worked, so its stop is past that step.
   pub readonly is_step_done: Bool = false,
 }
@@ -62,6 +63,16 @@ pub fn Playback.new(
   first = Place { macro_name: name, step: 0, pass: 0, repeat }
   position: List<Place> = if repeat is :times(0) { [] } else { [first] }
   Playback { library, position, phase: :starting, step_budget }
+}
+
+pub fn Playback.take_up(
+  take library: Frozen<Library<Command>>,
+  position: [Place],
+  step_budget: Size,
+) -> Playback<Command> {
+  proved require every place in position { library.has(place.macro_name) }
+
+  Playback { library, position, phase: :starting, step_budget, is_taken_up: true }
 }
 
 pub fn Playback.is_over(self) -> Bool { @phase is :over }

@@ -10,6 +10,8 @@ pub type Problem =
   | no_report_due
   | not_paused
   | counter_overflow(name: Text)
+  | no_stop
+  | edited_since_run(name: Text)
 
 pub Problem is Shown {
   fn text(self) -> Text {
@@ -24,6 +26,8 @@ pub Problem is Shown {
       :no_report_due => "no command is waiting for a report"
       :not_paused => "no macro is paused at a prompt"
       :counter_overflow(name) => "the counter \"{name}\" would overflow"
+      :no_stop => "there's no stopped run to take up"
+      :edited_since_run(name) => "\"{name}\" has been edited since that run began"
     }
   }
 }

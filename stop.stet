@@ -2,4 +2,11 @@
 
 import ./outcome { Place }
 
-pub data Stop { position: List<Place> }
+// It keeps just the names of the macros that were edited since its run began. If it kept that run's
+// macros to compare with, the next edit would have to copy them all.
+pub data Stop { position: List<Place>, edited: Set<Text> }
+
+// The outermost macro in the position that has been edited, if there is one.
+pub fn Stop.edited_macro(self) -> Text? {
+  @position.first_where(place => @edited.has(place.macro_name))?.macro_name
+}

@@ -48,6 +48,11 @@ pub fn play(
   drain(edit macros)
 }
 
+pub fn take_up(edit macros: Macros<Char>, step_budget: Size = 100) -> Text {
+  macros.take_up(step_budget)
+  drain(edit macros)
+}
+
 // Returns macros that have just one, named "m".
 pub fn one_macro(steps: List<Step<Char>>) -> Macros<Char> {
   var macros = Macros<Char>.new()

@@ -13,4 +13,6 @@ test message {
   :not_recording             => "no macro is being recorded"
   :already_playing           => "a macro is already playing"
   :not_paused                => "no macro is paused at a prompt"
+  :no_stop                   => "there's no stopped run to take up"
+  :edited_since_run("m")     => `"m" has been edited since that run began`
 }
