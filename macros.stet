@@ -25,6 +25,7 @@ pub type Progress = script.Progress
 pub type Repeat = steps.Repeat
 pub type Script<Command: Owned> = script.Script<Command>
 pub type Step<Command: Owned> = steps.Step<Command>
+pub type Way = stop.Way
 
 // Enough for a short macro on each line of a long file, and soon reached by an endless one.
 pub const default_step_budget = 100_000
@@ -388,12 +389,13 @@ pub fn Macros.play(
 
 // Starts a run from the stop, with the macros and counters as they are now. It has its own undo
 // group and budget, and uses up the stop at its opening marker.
-pub fn Macros.take_up(edit self, step_budget: Size = default_step_budget) fails Problem {
+pub fn Macros.take_up(edit self, way: Way = :again, step_budget: Size = default_step_budget)
+    fails Problem {
   if @is_playing() { fail :already_playing }
   if @recording is not none { fail :already_recording }
   stop = @stop else fail :no_stop
   if stop.edited_macro() is some(name) { fail :edited_since_run(name) }
-  @run = Playback.take_up(@library, stop.position, step_budget)
+  @run = Playback.take_up(@library, stop.position, way, step_budget)
   @edited_during_run = Set()
 }
 

@@ -5,6 +5,7 @@ import ./outcome { Ending, Outcome, Place }
 import ./problem { Problem }
 import ./script { Progress, Script }
 import ./steps { Library, Repeat }
+import ./stop { Way }
 
 // What the caller should do next.
 pub type Event<Command: Owned> =
@@ -68,11 +69,22 @@ pub fn Playback.new(
 pub fn Playback.take_up(
   take library: Frozen<Library<Command>>,
   position: [Place],
+  way: Way,
   step_budget: Size,
 ) -> Playback<Command> {
+  proved require not position.is_empty()
   proved require every place in position { library.has(place.macro_name) }
 
-  Playback { library, position, phase: :starting, step_budget, is_taken_up: true }
+  var run = Playback { library, position, phase: :starting, step_budget, is_taken_up: true }
+  match way {
+    :again => {}
+    :skip_step => run.advance()
+    :skip_pass => run.skip_pass()
+  }
+
+  // A skip moves the run on, but its opening marker still comes first.
+  run.phase = :starting
+  run
 }
 
 pub fn Playback.is_over(self) -> Bool { @phase is :over }
@@ -239,6 +251,17 @@ fn Playback.end_repetition(edit self) {
       @advance()
     }
   }
+}
+
+// Moves on as if the last step of the current pass were done.
+fn Playback.skip_pass(edit self) {
+  proved require not @position.is_empty()
+
+  depth = @position.find_last_where(place => place.repeat is not :times(1)) else 0
+  @position.truncate(depth + 1)
+  edit place = @position[depth]
+  place.step = max(@library[place.macro_name].size - 1, 0)
+  @advance()
 }
 
 // Moves on from the current step, which is done, and leaves each macro that has nothing left.

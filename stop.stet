@@ -2,6 +2,12 @@
 
 import ./outcome { Place }
 
+// How to go on from a stop.
+pub type Way =
+  | again      // Begin with the stop's step.
+  | skip_step  // Go on as if that step had worked.
+  | skip_pass  // Drop the rest of the innermost pass that's repeated, or else of the whole run.
+
 // It keeps just the names of the macros that were edited since its run began. If it kept that run's
 // macros to compare with, the next edit would have to copy them all.
 pub data Stop { position: List<Place>, edited: Set<Text> }

@@ -1,5 +1,5 @@
 // In these tests a command is a letter, and a capital is one that fails.
-import macros { Macros, Repeat, Step, position_text }
+import macros { Macros, Repeat, Step, Way, position_text }
 
 pub fn commands(letters: Str) -> List<Step<Char>> {
   letters.char_list().map(letter => :command(letter))
@@ -48,8 +48,8 @@ pub fn play(
   drain(edit macros)
 }
 
-pub fn take_up(edit macros: Macros<Char>, step_budget: Size = 100) -> Text {
-  macros.take_up(step_budget)
+pub fn take_up(edit macros: Macros<Char>, way: Way = :again, step_budget: Size = 100) -> Text {
+  macros.take_up(way, step_budget)
   drain(edit macros)
 }
 
