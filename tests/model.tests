@@ -1,5 +1,6 @@
 // Compares playback with a recursive interpreter, which is written from SPEC.md and NOTES.md.
-import macros { Ending, Macros, Outcome, Place, Repeat, Step }
+// It never saves a position. When a run stops, it waits at that step to be taken up.
+import macros { Ending, Macros, Outcome, Place, Repeat, Step, Way }
 
 type Name = a | b | c | undefined
 type Few = Int where 0 <= it <= 3
@@ -22,8 +23,12 @@ type Reply =
   | give_input(u8)
   | fail_it
   | cancel
+  | cancel_and_fail
   | set_counter(Counter, Few)
   | edit_macro(Name)
+
+// What the person does about each stop. Once these run out, they leave it.
+data TakeUp { way: Way, budget: Budget }
 
 // All that a caller can see. A command comes with its position and the counters' values.
 type Seen =
@@ -31,6 +36,8 @@ type Seen =
   | command(u8, List<Place>, [Int; 2])
   | prompt(Text, List<Place>)
   | end(Outcome, [Int; 2])
+  | stop(List<Place>)
+  | refused(Text)
 
 fn repeat_of(times: Times) -> Repeat {
   if times is :exactly(count) { :times(count) } else { :until_failure }
@@ -51,39 +58,104 @@ type Model {
   bodies: [List<Line>; 3],
   budget: Size,
   replies: List<Reply>,
+  take_ups: List<TakeUp> = [],
+  is_stopped: Bool = false,
+  edits: List<Name> = [],
+  edits_before_run: Size = 0,
   spent: Int = 0,
   counters: [Int; 2] = [0, 0],
   seen: List<Seen> = [:begin],
 }
 
-data Stop { ending: Ending, position: List<Place> }
+data Stop { ending: Ending, position: List<Place>, is_step_done: Bool = false }
+type Leaving = failure | skipped_pass | given_up
 
-fn Model.run(edit self, name: Name, times: Times, callers: [Place]) fails Stop {
-  body = copy @bodies[Int(name)]
+// Each edit removes a macro that's there, or defines one that isn't.
+fn Model.body_of(self, name: Name) -> List<Line>? {
+  var body: List<Line>? = @bodies.get(Int(name))
+  for edited in @edits[..@edits_before_run] {
+    if edited == name {
+      body = if body is none { [Line.command(99)] } else { none }
+    }
+  }
+
+  body
+}
+
+fn Model.run(edit self, name: Name, times: Times, callers: [Place]) fails Leaving {
+  body = @body_of(name) else panic("the caller has found it")
   var pass = 0
   while times is not :exactly(count) or pass < count {
     for step in 0..max(body.size, 1) {
       position = callers + [Place { macro_name: name.name, step, pass, repeat: repeat_of(times) }]
-      if @spent == @budget { fail Stop { ending: :out_of_steps(@budget), position } }
-      @spent += 1
-      if body.get(step) is some(line) { @take_step(line, position) }
+      @get_past(body.get(step), position) catch why {
+        if why == :failure and times == :until_failure { return }
+        if why == :skipped_pass and (times != :exactly(1) or callers.is_empty()) { break }
+        fail why
+      }
     }
 
     pass += 1
   }
 }
 
-fn Model.take_step(edit self, line: Line, position: [Place]) fails Stop {
-  match line {
+// Takes a step, as many times as the run stops at it and is taken up again.
+fn Model.get_past(edit self, line: Line?, position: [Place]) fails Leaving {
+  loop {
+    if @is_stopped {
+      way = @take_up(position)
+      if way == :skip_step { return }
+      if way == :skip_pass { fail Leaving.skipped_pass }
+    }
+
+    @take_step(line, position) catch Stop(stop) {
+      var ending = copy stop.ending
+      if ending == :failed {
+        if position[1..].any(place => place.repeat == :until_failure) { fail Leaving.failure }
+        if position[0].repeat == :until_failure { ending = :repeated_until_failure }
+      }
+
+      @seen.push(:end(Outcome { ending, position: stop.position }, @counters))
+      @is_stopped = true
+      if not stop.is_step_done { continue }
+    }
+
+    return
+  }
+}
+
+fn Model.take_up(edit self, position: [Place]) -> Way fails Leaving {
+  @seen.push(:stop(position))
+  TakeUp { way, budget } = @take_ups.pop() else fail :given_up
+  for place in position {
+    if @edits[@edits_before_run..].any(name => name.name == place.macro_name) {
+      @seen.push(:refused(place.macro_name))
+      fail :given_up
+    }
+  }
+
+  @seen.push(:begin)
+  @is_stopped = false
+  @edits_before_run = @edits.size
+  @budget = budget
+  @spent = 0
+  way
+}
+
+fn Model.take_step(edit self, line: Line?, position: [Place]) fails Stop | Leaving {
+  if @spent == @budget { fail Stop { ending: :out_of_steps(@budget), position } }
+  @spent += 1
+  step = line else return
+  match step {
     :command(number) => @issue(number, position)
-    :call(:undefined, _) => fail Stop { ending: :missing_macro("undefined"), position }
-    :call(name, times) => @run(name, times, position) catch stop {
-      if not (stop.ending == :failed and times == :until_failure) { fail stop }
+    :call(name, times) => {
+      if @body_of(name) is none { fail Stop { ending: :missing_macro(name.name), position } }
+      @run(name, times, position)
     }
     :prompt(label) => {
       @seen.push(:prompt(label.name, position))
       reply = @next_reply()
-      if reply == :cancel { fail Stop { ending: :canceled, position } }
+      if reply is some(:cancel | :cancel_and_fail) { fail Stop { ending: :canceled, position } }
       if reply is some(:give_input(number)) { @issue(number, position) }
     }
     :set(counter, value) => @counters[Int(counter)] = value
@@ -96,13 +168,18 @@ fn Model.take_step(edit self, line: Line, position: [Place]) fails Stop {
 fn Model.next_reply(edit self) -> Reply? {
   reply = @replies.pop()
   if reply is some(:set_counter(counter, value)) { @counters[Int(counter)] = value }
+  if reply is some(:edit_macro(name)) { @edits.push(name) }
   reply
 }
 
 fn Model.issue(edit self, number: u8, position: [Place]) fails Stop {
   @seen.push(:command(number, position, @counters))
   reply = @next_reply()
-  if reply == :cancel { fail Stop { ending: :canceled, position } }
+  if reply == :cancel {
+    fail Stop { ending: :canceled, position, is_step_done: true }
+  }
+
+  if reply == :cancel_and_fail { fail Stop { ending: :canceled, position } }
   if reply == :fail_it { fail Stop { ending: :failed, position } }
 }
 
@@ -115,14 +192,9 @@ fn Model.add(edit self, counter: Counter, amount: Int, position: [Place]) fails 
 }
 
 fn expected(take model: Model, times: Times) -> List<Seen> {
-  var outcome = Outcome { ending: :finished, position: [] }
-  model.run(:a, times, []) catch stop {
-    was_wanted = stop.ending == :failed and times == :until_failure
-    outcome.ending = if was_wanted { :repeated_until_failure } else { stop.ending }
-    outcome.position = stop.position
-  }
-
-  model.seen + [Seen.end(outcome, model.counters)]
+  model.run(:a, times, []) catch :given_up { return model.seen }
+  if model.is_stopped { return model.seen }
+  model.seen + [Seen.end(Outcome { ending: :finished, position: [] }, model.counters)]
 }
 
 fn counters_of(macros: Macros<u8>) -> [Int; 2] { [macros.counter("row"), macros.counter("column")] }
@@ -140,6 +212,7 @@ fn actual(
   times: Times,
   budget: Size,
   take replies: List<Reply>,
+  take take_ups: List<TakeUp> = [],
 ) -> List<Seen> {
   var macros = Macros<u8>.new(), seen = List<Seen>()
   for index, body in bodies { macros.define(Name.all[index].name, body.map(step_of)) }
@@ -151,20 +224,27 @@ fn actual(
         seen.push(:command(number, macros.position(), counters_of(macros)))
         reply = replies.pop()
         meddle(edit macros, reply)
-        if reply == :cancel { macros.cancel() }
-        macros.report(succeeded: reply != :fail_it)
+        if reply is some(:cancel | :cancel_and_fail) { macros.cancel() }
+        macros.report(succeeded: reply is not some(:fail_it | :cancel_and_fail))
       }
       :prompt(label) => {
         seen.push(:prompt(label, macros.position()))
         reply = replies.pop()
         meddle(edit macros, reply)
         match reply {
-          some(:cancel) => macros.cancel()
+          some(:cancel | :cancel_and_fail) => macros.cancel()
           some(:give_input(number)) => macros.resume(number)
           else => macros.resume()
         }
       }
-      :end_undo_group(outcome) => seen.push(:end(outcome, counters_of(macros)))
+      :end_undo_group(outcome) => {
+        seen.push(:end(outcome, counters_of(macros)))
+        seen.push(:stop(macros.stop_position() else break))
+        take_up = take_ups.pop() else break
+        macros.take_up(take_up.way, take_up.budget) catch :edited_since_run(name) {
+          seen.push(:refused(name))
+        }
+      }
     }
   }
 
@@ -201,6 +281,38 @@ test "a failure or a cancellation at any point of nested repetitions plays as th
           + List.filled(first, Reply.go_on)
         expect actual(bodies, outer, 30, replies)
           == expected(Model { bodies, budget: 30, replies }, outer)
+      }
+    }
+  }
+}
+
+test "any runs are taken up as the interpreter does" (
+  bodies: [List<Line>; 3],
+  times: Times,
+  budget: Few,
+  replies: List<Reply>,
+  take_ups: List<TakeUp>,
+) {
+  expect actual(bodies, times, budget, replies, take_ups)
+    == expected(Model { bodies, budget, replies, take_ups }, times)
+}
+
+test "a stop at any point of nested repetitions is taken up as the interpreter does" {
+  kinds: [Times; 3] = [:exactly(1), :exactly(2), :until_failure]
+  (outer, middle, inner) = (each(kinds), each(kinds), each(kinds))
+  bodies: [List<Line>; 3] = [
+    [:call(:b, middle), :command(1)],
+    [:add(:row, 1), :call(:c, inner), :prompt(:who)],
+    [:command(2), :command(3)],
+  ]
+
+  for way in Way.all {
+    take_ups = [TakeUp { way: :again, budget: 5 }, TakeUp { way, budget: 5 }]
+    for budget in 0..12 {
+      for reply in [Reply.fail_it, :cancel, :cancel_and_fail, :edit_macro(:c)] {
+        replies = [reply, :go_on, :go_on]
+        expect actual(bodies, outer, budget, replies, take_ups)
+          == expected(Model { bodies, budget, replies, take_ups }, outer)
       }
     }
   }
