@@ -5,6 +5,7 @@ pub type Edit =
   | insert_number  // Types the value of a counter.
   | line_start
   | line_end
+  | find(Text)         // Goes to where the line first has this text, and fails if it doesn't.
   | down(lines: Size)  // Goes to the start of a later line, and fails if there isn't one.
 
 pub data Buffer { lines: List<Text>, row: Size = 0, column: Size = 0 }
@@ -16,6 +17,7 @@ pub fn Buffer.apply(edit self, change: Edit, number: Int) -> Bool {
     :insert_number => @insert("{number}")
     :line_start => @column = 0
     :line_end => @column = @lines[@row].size
+    :find(text) => @column = @lines[@row].find_bytes(text) else return false
     :down(count) => {
       if @row + count >= @lines.size { return false }
       @row += count

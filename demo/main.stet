@@ -2,10 +2,13 @@
 import macros { Macros, Outcome, position_text }
 import ./editor { Buffer, Edit, merge_edits }
 
+// The text as it was before one edit or one whole run.
+data UndoEntry { buffer: Buffer, left_stop: Bool = false }
+
 type App {
   buffer: Buffer,
   macros: Macros<Edit>,
-  undo_stack: List<Buffer> = [],
+  undo_stack: List<UndoEntry> = [],
   is_in_undo_group: Bool = false,
 }
 
@@ -19,7 +22,7 @@ fn App.perform(edit self, change: Edit) -> Bool {
   if not @buffer.apply(change, @macros.counter("number")) { return false }
 
   // An edit outside a run is undone by itself, or it would go with the run before it.
-  if before is some(earlier) { @undo_stack.push(earlier) }
+  if before is some(earlier) { @undo_stack.push(UndoEntry { buffer: earlier }) }
   @macros.record(change)
   true
 }
@@ -29,7 +32,7 @@ fn App.play_on(edit self) -> Outcome? {
   while @macros.next() is some(event) {
     match event {
       :begin_undo_group => {
-        @undo_stack.push(@buffer)
+        @undo_stack.push(UndoEntry { buffer: @buffer })
         @is_in_undo_group = true
       }
       :command(change) => {
@@ -39,6 +42,7 @@ fn App.play_on(edit self) -> Outcome? {
       :prompt(label) => Console.print("{label} (at {position_text(@macros.position())})")
       :end_undo_group(outcome) => {
         @is_in_undo_group = false
+        @undo_stack[@undo_stack.size - 1].left_stop = @macros.last_run_left_stop
         return outcome
       }
     }
@@ -51,8 +55,12 @@ fn App.play_on(edit self) -> Outcome? {
 // would keep what was undone.
 fn App.undo(edit self) {
   if @macros.is_playing() { return }
-  @buffer = @undo_stack.pop() else return
+  UndoEntry { buffer, left_stop } = @undo_stack.pop() else return
+  @buffer = buffer
   _ = @macros.take_back()
+
+  // Taking the run up would now go on from work that's no longer there.
+  if left_stop { @macros.forget_stop() }
 }
 
 fn App.type_in(edit self, text: Str) {
@@ -98,9 +106,23 @@ fn run_away(edit app: App) {
   app.show("After one undo:")
 }
 
+// Plays a macro that fails on a line with no colon, adds one by hand, and takes the run up.
+fn mend_and_take_up(edit app: App) {
+  app.macros.define("buy", [:command(:find(":")), :command(:insert(" to buy")), :command(:down(1))])
+  app.macros.play("buy", :times(3))
+  if app.play_on() is some(outcome) { app.show("The run {outcome}:") }
+  _ = app.perform(:find(" "))
+  app.type_in(":")
+  app.macros.take_up()
+  if app.play_on() is some(outcome) { app.show("Mended and taken up, it {outcome}:") }
+}
+
 fn main() {
   var app = App.new(["flour", "sugar", "eggs"])
   number_lines(edit app)
   add_amounts(edit app)
   run_away(edit app)
+
+  var shopping = App.new(["milk: 1", "pears 4", "figs: 6", "Thanks!"])
+  mend_and_take_up(edit shopping)
 }

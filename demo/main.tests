@@ -1,6 +1,7 @@
+import macros { Way }
 import system { FakeLog, FakeStdout }
 
-test "the demo numbers a list, asks for amounts, and undoes a runaway macro" {
+test "the demo numbers a list, asks for amounts, undoes a runaway macro, and takes up a run" {
   var stdout = FakeStdout.new()
   code = with Console = edit stdout, Log = FakeLog.new() { main() }
   expect code == 0
@@ -23,6 +24,16 @@ test "the demo numbers a list, asks for amounts, and undoes a runaway macro" {
       1. flour, 2 kg
       2. sugar
       3. eggs
+    The run failed at "buy" step 1 (pass 2 of 3):
+      milk to buy: 1
+      pears 4
+      figs: 6
+      Thanks!
+    Mended and taken up, it finished:
+      milk to buy: 1
+      pears to buy: 4
+      figs to buy: 6
+      Thanks!
 
     """
 }
@@ -112,7 +123,51 @@ test "an undo at a prompt doesn't leave the rest of the run with no way back" {
   expect app.buffer.lines == ["text"]
 }
 
-type Act = key(Edit) | down | play(repeat_until_failure: Bool) | answer(Edit?) | cancel | undo
+fn stopped_after_one_line() -> App {
+  var app = App.new(["a", "b", "c"])
+  app.macros.define("m", [:command(:line_end), :command(:insert("!")), :command(:down(1))])
+  app.macros.play("m", :times(2), step_budget: 3)
+  with Console = FakeStdout.new() { _ = app.play_on() }
+  expect app.buffer.lines == ["a!", "b", "c"]
+  app
+}
+
+test "undoing a key keeps the stop, and the run that's taken up is undone by itself" {
+  var app = stopped_after_one_line()
+  app.type_in("x")
+  app.undo()
+  app.macros.take_up()
+  with Console = FakeStdout.new() { _ = app.play_on() }
+  expect app.buffer.lines == ["a!", "b!", "c"]
+  app.undo()
+  expect app.buffer.lines == ["a!", "b", "c"]
+}
+
+test "undoing the run that left the stop forgets it" {
+  var app = stopped_after_one_line()
+  app.undo()
+  expect app.buffer.lines == ["a", "b", "c"] and app.macros.stop_position() is none
+}
+
+test "undoing a later run forgets the stop only if that run left it, even at the same position" {
+  var app = stopped_after_one_line()
+  does_finish = each(true, false)
+  app.macros.play("m", :times(if does_finish { 1 } else { 2 }), step_budget: 3)
+  with Console = FakeStdout.new() { _ = app.play_on() }
+  app.undo()
+  expect (app.macros.stop_position() is not none) == does_finish
+  app.undo()
+  expect app.macros.stop_position() is none
+}
+
+type Act =
+  | key(Edit)
+  | down
+  | play(repeat_until_failure: Bool)
+  | answer(Edit?)
+  | cancel
+  | undo
+  | take_up(Way)
 
 // Does one thing for the person, and returns whether that began something new for them to undo.
 fn App.act(edit self, act: Act) -> Bool {
@@ -128,6 +183,10 @@ fn App.act(edit self, act: Act) -> Bool {
     :answer(input) => if @macros.is_paused() { @macros.resume(input) }
     :cancel => @macros.cancel()
     :undo => @undo()
+    :take_up(way) => if not was_playing and @macros.stop_position() is not none {
+      @macros.take_up(way, step_budget: 7)
+      did_work = true
+    }
   }
 
   _ = @play_on()
