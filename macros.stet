@@ -42,7 +42,7 @@ pub type Macros<Command: Owned + Copy> {
   history: History<Command> = History.new(),
   run: Playback<Command>? = none,
   edited_during_run: Set<Text> = Set(),  // The names, for the stop that the run may leave.
-  stop: Stop? = none,
+  stop: Stop<Command>? = none,
   // Whether the latest closing marker left a stop. The outcome doesn't say, for a canceled run.
   pub readonly last_run_left_stop: Bool = false,
 }
@@ -73,6 +73,18 @@ pub type Macros<Command: Owned + Copy> {
     @history.given.last() is some(:call(_, _))
   }
 
+  // A stop is at a step of the macros that its run began with.
+  claim if @stop is some(stop) {
+    not stop.position.is_empty()
+      and every place in stop.position { stop.library.has(place.macro_name) }
+  }
+
+  // No change to a macro goes unnoticed by the stop, or by a run that may leave one.
+  claim if @stop is some(stop) { differ_only_in(stop.edited, stop.library, @library) }
+  claim if @run is some(run) {
+    differ_only_in(@edited_during_run, run.script().library, @library)
+  }
+
   // Each part of the state is changed only by the calls that are about it.
   claim every pub method except [define, replace_steps, remove, stop_recording] {
     identical(@library, old @library)
@@ -82,7 +94,24 @@ pub type Macros<Command: Owned + Copy> {
     identical(@counters, old @counters)
   }
 
-  claim every pub method except [play, next, report, resume, cancel] { identical(@run, old @run) }
+  claim every pub method except [play, take_up, next, report, resume, cancel] {
+    identical(@run, old @run)
+  }
+  claim every pub method except [next, forget_stop] {
+    @stop_position() == (old self).stop_position()
+      and identical(@stop?.library, (old self).stop?.library)
+  }
+
+  claim every pub method except [next] { @last_run_left_stop == old @last_run_left_stop }
+  claim every pub method except [define, replace_steps, remove, stop_recording, next, forget_stop] {
+    identical(@stop, old @stop)
+  }
+
+  claim every pub method except [define, replace_steps, remove, stop_recording, play, take_up] {
+    identical(@edited_during_run, old @edited_during_run)
+  }
+
+  claim every pub method except [next, report] { @is_step_done() == (old self).is_step_done() }
   claim every pub method { identical(@merge, old @merge) }
   claim every pub method except [
     start_recording,
@@ -99,10 +128,14 @@ pub type Macros<Command: Owned + Copy> {
 
   // A run keeps to the macros that it began with, and only `next` spends its budget.
   claim every pub method {
-    if (old self).is_playing() and @is_playing() { identical(@script(), (old self).script()) }
+    if (old self).is_playing() and @is_playing() {
+      identical(@script(), (old self).script())
+        and @step_budget() == (old self).step_budget()
+        and @is_taken_up() == (old self).is_taken_up()
+    }
   }
 
-  claim every pub method except [play, next] {
+  claim every pub method except [play, take_up, next] {
     if @is_playing() { @steps_left() == (old self).steps_left() }
   }
 
@@ -112,7 +145,7 @@ pub type Macros<Command: Owned + Copy> {
   }
 
   // A run that has stopped stays stopped.
-  claim every pub method except [play] {
+  claim every pub method except [play, take_up] {
     if (old self).has_stopped() { @has_stopped() }
   }
 
@@ -123,7 +156,7 @@ pub type Macros<Command: Owned + Copy> {
 
   // Only a marker opens or closes an undo group, and only a new run gets a new budget.
   claim every pub method except [next] { @is_undo_group_open() == (old self).is_undo_group_open() }
-  claim every pub method except [play] { @commands_left() <= (old self).commands_left() }
+  claim every pub method except [play, take_up] { @commands_left() <= (old self).commands_left() }
 
 // `merge` is given two commands that were recorded one after the other. It returns one command that
 // does the work of both, or none to keep them apart.
@@ -131,6 +164,7 @@ pub fn Macros.new(take merge: fn(Command, Command) -> Command? = never_merge) ->
   claim result.recording is none and not result.is_playing() and identical(result.merge, old merge)
   claim every name: Text { result.steps_of(name) is none and result.counter(name) == 0 }
   claim result.is_faithful()
+  claim result.stop_position() is none and not result.last_run_left_stop
 
   Macros { library: Frozen.of(Map()), merge }
 }
@@ -154,6 +188,8 @@ pub fn Macros.define(edit self, name: Str, take new_steps: List<Step<Command>>) 
   claim every other: Text {
     other == name or identical(@steps_of(other), (old self).steps_of(other))
   }
+
+  claim @has_noted_edit(name, since: old self)
 
   @note_edit(name)
   @library.edit_value(library => library[name] = new_steps)
@@ -179,6 +215,8 @@ pub fn Macros.replace_steps(edit self, name: Str, from: Int, to: Int, new_steps:
     other == name or identical(@steps_of(other), (old self).steps_of(other))
   }
 
+  claim if succeeds { @has_noted_edit(name, since: old self) }
+
   current = @steps_of(name) else fail :no_such_macro(name)
   if not (0 <= from <= to <= current.size) { fail :no_such_steps(from, to, current.size) }
   @define(name, current[..from] + new_steps + current[to..])
@@ -195,6 +233,8 @@ pub fn Macros.remove(edit self, name: Str) -> List<Step<Command>>? {
   claim every other: Text {
     other == name or identical(@steps_of(other), (old self).steps_of(other))
   }
+
+  claim @has_noted_edit(name, since: old self)
 
   @note_edit(name)
   @library.edit_value(library => library.swap_remove(name))
@@ -240,6 +280,8 @@ pub fn Macros.stop_recording(edit self) fails Problem {
       other == done.name or identical(@steps_of(other), (old self).steps_of(other))
     }
   }
+
+  claim if old @recording is some(done) { @has_noted_edit(done.name, since: old self) }
 
   Recording { name, steps } = @recording.take() else fail :not_recording
   @history = History.new()
@@ -368,10 +410,9 @@ pub fn Macros.play(
 
   // All of its passes are ahead of it.
   claim if succeeds {
-    identical(@script(), Script { library: @library, step_budget })
+    @is_new_run(step_budget)
       and @ahead() == @script().passes([], name, repeat, 0)
-      and @steps_left() == step_budget
-      and @is_starting()
+      and not @is_taken_up()
   }
 
   if @is_playing() { fail :already_playing }
@@ -391,6 +432,35 @@ pub fn Macros.play(
 // group and budget, and uses up the stop at its opening marker.
 pub fn Macros.take_up(edit self, way: Way = :again, step_budget: Size = default_step_budget)
     fails Problem {
+  spec before = (old self).stop_position() else []
+
+  claim if (old self).is_playing() {
+    fails :already_playing
+  } else if old @recording is not none {
+    fails :already_recording
+  } else if (old self).stop_position() is none {
+    fails :no_stop
+  } else if before.find_where(place => (old self).is_edited_since_stopped_run(place.macro_name))
+      is some(depth) {
+    fails :edited_since_run(name) and name == before[depth].macro_name
+  } else {
+    succeeds
+  }
+
+  claim if fails { identical(self, old self) }
+
+  // Just what's left is ahead of it, and none of its budget has been spent.
+  claim if succeeds {
+    @is_new_run(step_budget) and @ahead() == @script().taken_up(before, way) and @is_taken_up()
+  }
+
+  // Nobody is taken into the middle of a macro that has changed since its run began.
+  claim if succeeds and old @stop is some(stopped) {
+    every place in before {
+      identical(@library.get(place.macro_name), stopped.library.get(place.macro_name))
+    }
+  }
+
   if @is_playing() { fail :already_playing }
   if @recording is not none { fail :already_recording }
   stop = @stop else fail :no_stop
@@ -480,13 +550,34 @@ pub fn Macros.next(edit self) -> Event<Command>? fails Problem {
       and outcome.position == (old self).position()
   }
 
+  // A run that didn't finish leaves a stop, which is past its last step only if that was done.
+  claim if succeeds and result is some(:end_undo_group(outcome)) {
+    if (old self).is_step_done() {
+      @has_left((old self).script().after(outcome.position), since: old self)
+    } else {
+      @has_left((old self).script().starting_at(outcome.position), since: old self)
+    }
+  } else if succeeds and result is some(:begin_undo_group) and (old self).is_taken_up() {
+    @stop_position() is none
+  } else {
+    identical(@stop, old @stop)
+  }
+
+  claim (succeeds and result is some(:end_undo_group(_)))
+    or @last_run_left_stop == old @last_run_left_stop
+  claim if succeeds { not @is_step_done() }
+
   edit run = try @run
   event = run.next(edit @counters)
   if event is some(:begin_undo_group) and run.is_taken_up { @stop = none }
   if run.is_over() {
     @last_run_left_stop = not run.position.is_empty()
     if @last_run_left_stop {
-      @stop = Stop { position: run.position, edited: @edited_during_run }
+      @stop = Stop {
+        position: run.position,
+        edited: @edited_during_run,
+        library: proof_only(run.script().library),
+      }
     }
 
     @run = none
@@ -534,6 +625,11 @@ pub fn Macros.report(edit self, succeeded: Bool) fails Problem {
 
   // A report doesn't undo a cancellation.
   claim if succeeds and (old self).ending() is some(ending) { @stops_as(ending, before) }
+
+  // It only says whether the stop will be past that step.
+  claim if succeeds {
+    @is_step_done() == (succeeded and (old self).ending() is not none)
+  }
 
   edit run = @run else fail :no_report_due
   run.report(succeeded)
@@ -595,7 +691,11 @@ pub fn Macros.position(self) -> [Place] {
 pub fn Macros.stop_position(self) -> [Place]? { (try @stop).position[..] }
 
 // Call this when the person undoes the run that left the stop.
-pub fn Macros.forget_stop(edit self) { @stop = none }
+pub fn Macros.forget_stop(edit self) {
+  claim @stop_position() is none
+
+  @stop = none
+}
 
 // Words a position for a status line.
 pub fn position_text(position: [Place]) -> Text { outcome.position_text(position) }
@@ -657,7 +757,7 @@ pub spec fn Macros.commands_left(self) -> Int {
 }
 
 pub spec fn Macros.script(self) -> Script<Command> {
-  if @run is some(run) { run.script() } else { Script { library: @library, step_budget: 0 } }
+  if @run is some(run) { run.script() } else { Script { library: @library } }
 }
 
 // The current step and all those that would follow it if nothing failed, as script.stet writes them
@@ -667,6 +767,8 @@ pub spec fn Macros.ahead(self) -> [[Place]] {
 
   if @run is some(run) { run.ahead() } else { [] }
 }
+
+pub spec fn Macros.step_budget(self) -> Size { @run?.step_budget else 0 }
 
 pub spec fn Macros.steps_left(self) -> Int {
   if @run is some(run) { run.steps_left() } else { 0 }
@@ -700,7 +802,12 @@ pub spec fn Macros.stops_as(self, ending: Ending, position: [Place]) -> Bool {
 pub spec fn Macros.progress(self) -> Progress {
   claim every name: Text { @counter(name) == (result.counters.get(name) else 0) }
 
-  Progress { ahead: @ahead(), steps_left: @steps_left(), counters: @counters.all() }
+  Progress {
+    ahead: @ahead(),
+    step_budget: @step_budget(),
+    steps_left: @steps_left(),
+    counters: @counters.all(),
+  }
 }
 
 // Whether this is the step at the top of `stop`, and it's now under way and has been paid for.
@@ -709,4 +816,58 @@ pub spec fn Macros.has_issued(self, step: Step<Command>, stop: Progress) -> Bool
     and identical(@script().step_at(@position()), some(step))
     and @steps_left() == stop.steps_left - 1
     and not @has_stopped()
+}
+
+// Whether a run is about to begin, with the macros as they are now and all of this budget.
+pub spec fn Macros.is_new_run(self, step_budget: Size) -> Bool {
+  @is_starting()
+    and identical(@script(), Script { library: @library })
+    and @step_budget() == step_budget
+    and @steps_left() == step_budget
+    and @edited_during_run.is_empty()
+}
+
+pub spec fn Macros.is_taken_up(self) -> Bool { @run is some(run) and run.is_taken_up }
+
+// Whether the run was canceled during a command that has since worked.
+pub spec fn Macros.is_step_done(self) -> Bool { @run is some(run) and run.is_step_done }
+
+pub spec fn Macros.is_edited_since_stopped_run(self, name: Str) -> Bool {
+  @stop is some(stop) and stop.edited.has(name)
+}
+
+// Whether the stop and the run, if there are any, count just this macro as newly edited.
+pub spec fn Macros.has_noted_edit(self, name: Str, since: Macros<Command>) -> Bool {
+  every other: Text {
+    (@stop is none
+        or @is_edited_since_stopped_run(other)
+          == (other == name or since.is_edited_since_stopped_run(other)))
+      and (not @is_playing()
+        or @edited_during_run.has(other) == (other == name or since.edited_during_run.has(other)))
+  }
+}
+
+// Whether the run that has just closed left a stop with just these steps ahead of it. If there are
+// none, it has to have left the earlier stop alone.
+pub spec fn Macros.has_left(self, rest: [[Place]], since: Macros<Command>) -> Bool {
+  @last_run_left_stop == not rest.is_empty()
+    and if rest.is_empty() {
+      identical(@stop, since.stop)
+    } else {
+      @stop is some(stop)
+        and stop.position == rest[0]
+        and since.script().starting_at(stop.position) == rest
+        and identical(stop.edited, since.edited_during_run)
+        and identical(stop.library, since.script().library)
+    }
+}
+
+spec fn differ_only_in<Command: Owned>(
+  names: Set<Text>,
+  before: Library<Command>,
+  after: Library<Command>,
+) -> Bool {
+  every name: Text {
+    names.has(name) or identical(before.get(name), after.get(name))
+  }
 }

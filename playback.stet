@@ -30,7 +30,7 @@ pub type Playback<Command: Owned + Copy> {
   // Once the run is over, this is where it could be taken up, or is empty if it leaves no stop.
   pub readonly position: List<Place>,
   phase: Phase<Command>,
-  step_budget: Size,
+  pub readonly step_budget: Size,
   steps_taken: Size = 0,
   pub readonly is_taken_up: Bool = false,
   // The run was canceled during a command that then worked, so its stop is past that step.
@@ -45,6 +45,8 @@ pub type Playback<Command: Owned + Copy> {
     :closing(:finished) => @position.is_empty()
     else => not @position.is_empty()
   }
+
+  claim if @is_step_done { @phase is :closing(:canceled) }
 
   // A run only waits for the caller at a command or a prompt.
   claim if @phase is :paused | :answered(_) | :awaiting_report {
@@ -74,6 +76,8 @@ pub fn Playback.take_up(
 ) -> Playback<Command> {
   proved require not position.is_empty()
   proved require every place in position { library.has(place.macro_name) }
+
+  claim result.ahead() == result.script().taken_up(position, way)
 
   var run = Playback { library, position, phase: :starting, step_budget, is_taken_up: true }
   match way {
@@ -118,7 +122,7 @@ pub fn Playback.next(edit self, edit counters: Counters) -> Event<Command>? fail
       :awaiting_report | :canceling => fail :report_due
       :closing(ending) => {
         outcome = Outcome { ending, position: @position }
-        if @is_step_done { @advance() }
+        if replace(edit @is_step_done, false) { @advance() }
         @phase = :over
         return :end_undo_group(outcome)
       }
@@ -255,7 +259,9 @@ fn Playback.end_repetition(edit self) {
 
 // Moves on as if the last step of the current pass were done.
 fn Playback.skip_pass(edit self) {
-  proved require not @position.is_empty()
+  proved require not @position.is_empty() and @phase is :starting
+
+  claim @ahead() == (old self).script().taken_up(old @position, :skip_pass)
 
   depth = @position.find_last_where(place => place.repeat is not :times(1)) else 0
   @position.truncate(depth + 1)
@@ -266,6 +272,8 @@ fn Playback.skip_pass(edit self) {
 
 // Moves on from the current step, which is done, and leaves each macro that has nothing left.
 fn Playback.advance(edit self) {
+  proved require not @position.is_empty() and not @is_step_done
+
   claim @ahead() == (old self).script().after(old @position)
 
   @phase = :ready
@@ -311,14 +319,10 @@ pub spec fn Playback.commands_left(self) -> Int {
   @step_budget - @steps_taken + if @phase is :paused | :answered(_) { 1 } else { 0 }
 }
 
-pub spec fn Playback.script(self) -> Script<Command> {
-  Script { library: @library, step_budget: @step_budget }
-}
+pub spec fn Playback.script(self) -> Script<Command> { Script { library: @library } }
 
 // The current step, and all those that follow it.
-pub spec fn Playback.ahead(self) -> [[Place]] {
-  if @position.is_empty() { [] } else { @script().step(@position) + @script().after(@position) }
-}
+pub spec fn Playback.ahead(self) -> [[Place]] { @script().starting_at(@position) }
 
 pub spec fn Playback.steps_left(self) -> Int { @step_budget - @steps_taken }
 
@@ -335,7 +339,12 @@ pub spec fn Playback.ending(self) -> Ending? {
 }
 
 pub spec fn Playback.progress(self, counters: Counters) -> Progress {
-  Progress { ahead: @ahead(), steps_left: @steps_left(), counters: counters.all() }
+  Progress {
+    ahead: @ahead(),
+    step_budget: @step_budget,
+    steps_left: @steps_left(),
+    counters: counters.all(),
+  }
 }
 
 // Whether the run will get to this stop by itself, or has already ended there.

@@ -5,9 +5,10 @@
 
 import ./outcome { Ending, Place }
 import ./steps { Library, Repeat, Step }
+import ./stop { Way }
 
-// The macros as they were when a run began, and the most steps that it may take.
-pub spec data Script<Command: Owned> { library: Library<Command>, step_budget: Size }
+// The macros as they were when a run began.
+pub spec data Script<Command: Owned> { library: Library<Command> }
 
 // Writes out a repetition from this pass on: each pass in turn.
 pub spec fn Script.passes(
@@ -55,6 +56,25 @@ pub spec fn Script.after(self, position: [Place]) -> [[Place]] {
     + @after(callers)
 }
 
+// Writes out a step and all that follows it.
+pub spec fn Script.starting_at(self, position: [Place]) -> [[Place]] {
+  if position.is_empty() { [] } else { @step(position) + @after(position) }
+}
+
+// Writes out a run that's taken up from a stop at this position.
+pub spec fn Script.taken_up(self, position: [Place], way: Way) -> [[Place]] {
+  match way {
+    :again => @starting_at(position)
+    :skip_step => @after(position)
+    :skip_pass => {
+      depth = position.find_last_where(place => place.repeat is not :times(1)) else 0
+      place = position.get(depth) else return []
+      callers = position[..depth]
+      @passes(callers, place.macro_name, place.repeat, place.pass + 1) + @after(callers)
+    }
+  }
+}
+
 pub spec fn Script.step_at(self, position: [Place]) -> Step<Command>? {
   place = try position.last()
   (try @library.get(place.macro_name)).get(place.step)
@@ -79,7 +99,12 @@ pub spec fn Script.pass_count(self, repeat: Repeat) -> Int {
 pub spec fn Script.depth_left(self, callers: [Place]) -> Int { max(horizon - callers.size, 0) }
 
 // How far a run has got.
-pub spec data Progress { ahead: [[Place]], steps_left: Int, counters: SpecMap<Text, Int> }
+pub spec data Progress {
+  ahead: [[Place]],
+  step_budget: Size,
+  steps_left: Int,
+  counters: SpecMap<Text, Int>,
+}
 
 // Takes steps from the top, for as long as they can be taken without the caller.
 pub spec fn Script.run_unattended(self, now: Progress) -> Progress {
@@ -106,13 +131,13 @@ pub spec fn Script.take_unattended(self, now: Progress) -> Progress? {
     none => {}
   }
 
-  Progress { ahead: now.ahead[1..], steps_left: now.steps_left - 1, counters }
+  Progress { ..now, ahead: now.ahead[1..], steps_left: now.steps_left - 1, counters }
 }
 
 // How a run has to end when `run_unattended` can go no further, or none if it needs the caller.
 pub spec fn Script.ending_at(self, stop: Progress) -> Ending? {
   position = stop.ahead.first() else return :finished
-  if stop.steps_left <= 0 { return :out_of_steps(@step_budget) }
+  if stop.steps_left <= 0 { return :out_of_steps(stop.step_budget) }
   match @step_at(position) {
     some(:call(name, _)) => :missing_macro(name)
     some(:add_to_counter(name, _)) => :counter_overflow(name)

@@ -1,6 +1,7 @@
 // Where a run stopped, so that it can be taken up.
 
 import ./outcome { Place }
+import ./steps { Library }
 
 // How to go on from a stop.
 pub type Way =
@@ -10,7 +11,11 @@ pub type Way =
 
 // It keeps just the names of the macros that were edited since its run began. If it kept that run's
 // macros to compare with, the next edit would have to copy them all.
-pub data Stop { position: List<Place>, edited: Set<Text> }
+pub data Stop<Command: Owned> {
+  position: List<Place>,
+  edited: Set<Text>,
+  library: ProofOnly<Library<Command>>,  // The macros as they were when its run began.
+}
 
 // The outermost macro in the position that has been edited, if there is one.
 pub fn Stop.edited_macro(self) -> Text? {
