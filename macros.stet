@@ -530,6 +530,7 @@ pub fn Macros.next(edit self) -> Event<Command>? fails Problem {
       some(:prompt(label)) => @has_issued(:prompt(label), stop)
       some(:end_undo_group(outcome)) => (old self).script().ending_at(stop) == outcome.ending
         and outcome.position == (stop.ahead.first() else [])
+        and (old self).script().starting_at(outcome.position) == stop.ahead
       else => false
     }
   }
@@ -757,8 +758,11 @@ pub spec fn Macros.commands_left(self) -> Int {
 }
 
 pub spec fn Macros.script(self) -> Script<Command> {
-  if @run is some(run) { run.script() } else { Script { library: @library } }
+  if @run is some(run) { run.script() } else { @current_script() }
 }
+
+// The script that a run would get if it began now.
+pub spec fn Macros.current_script(self) -> Script<Command> { Script { library: @library } }
 
 // The current step and all those that would follow it if nothing failed, as script.stet writes them
 // out.
@@ -821,7 +825,7 @@ pub spec fn Macros.has_issued(self, step: Step<Command>, stop: Progress) -> Bool
 // Whether a run is about to begin, with the macros as they are now and all of this budget.
 pub spec fn Macros.is_new_run(self, step_budget: Size) -> Bool {
   @is_starting()
-    and identical(@script(), Script { library: @library })
+    and identical(@script(), @current_script())
     and @step_budget() == step_budget
     and @steps_left() == step_budget
     and @edited_during_run.is_empty()

@@ -53,6 +53,8 @@ pub type Playback<Command: Owned + Copy> {
     @script().step_at(@position) is some(:command(_) | :prompt(_))
   }
 
+  claim if @phase is :paused { @script().step_at(@position) is some(:prompt(_)) }
+
 pub fn Playback.new(
   take library: Frozen<Library<Command>>,
   name: Str,
@@ -351,7 +353,7 @@ pub spec fn Playback.progress(self, counters: Counters) -> Progress {
 spec fn Playback.is_bound_for(self, stop: Progress, counters: Counters) -> Bool {
   if @phase is :closing(ending) {
     identical(counters.all(), stop.counters)
-      and @position == (stop.ahead.first() else [])
+      and @ahead() == stop.ahead
       and @script().ending_at(stop) == ending
   } else {
     identical(@script().run_unattended(@progress(counters)), stop)

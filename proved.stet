@@ -90,6 +90,79 @@ pub fn play_through(take macros: Macros<Int>, name: Str, times: Size, step_budge
   }
 }
 
+pub type Act = take_event | report_success | resume | cancel | take_up(step_budget: Size)
+pub data Work { commands: List<Int>, is_complete: Bool }
+
+// However often a run is canceled or runs out of steps, taking it up again does what the unbroken
+// run would have done. The caller makes these calls in any order, and ignores those that are
+// refused.
+pub fn play_in_parts(
+  take macros: Macros<Int>,
+  name: Str,
+  times: Size,
+  step_budget: Size,
+  acts: [Act],
+) -> Work {
+  require not macros.is_playing() and macros.recording is none and macros.steps_of(name) is not none
+
+  spec library = (old macros).script().library
+  spec wanted = commands_of(library, :call(name, :times(times)), horizon, horizon)
+
+  // No command is done twice, and none is lost: there's a run or a stop until all have been done.
+  claim succeeds and result.commands.is_prefix_of(wanted)
+  claim if succeeds and result.is_complete { result.commands == wanted }
+
+  var commands = List<Int>()
+  macros.forget_stop()
+  macros.play(name, :times(times), step_budget)
+  spec script = macros.script()
+  proof passes_hold(script, [], name, :times(times), 0)
+  prove commands_at(script, macros.ahead()) == wanted by {
+    unfold commands_of(library, :call(name, :times(times)), horizon, horizon) 1
+  }
+
+  _ = macros.next()
+  for act in acts {
+    invariant is_on_course(macros, script)
+    invariant commands + commands_at(script, not_issued(macros)) == wanted
+
+    match act {
+      :take_event => if take_event(edit macros) is some(command) { commands.push(command) }
+      :report_success => macros.report(succeeded: true) catch _ {}
+      :resume => macros.resume() catch _ {}
+      :cancel => macros.cancel()
+      :take_up(budget) => macros.take_up(:again, budget) catch _ {}
+    }
+  }
+
+  Work { commands, is_complete: not macros.is_playing() and macros.stop_position() is none }
+}
+
+// Takes one event, and returns its command if it has one.
+fn take_event(edit macros: Macros<Int>) -> Int? {
+  spec script = (old macros).script()
+
+  proved require is_on_course(macros, macros.script())
+
+  claim is_on_course(macros, script)
+  claim commands_at(script, not_issued(old macros))
+    == (if result is some(command) { [command] } else { [] })
+      + commands_at(script, not_issued(macros))
+
+  spec before = macros
+  spec stop = script.run_unattended(macros.progress())
+  proof unattended_steps_are_no_commands(script, macros.progress())
+  event = macros.next() catch _ { none }
+  prove if not before.is_ready() {
+    not_issued(macros) == not_issued(before) and event is not some(:command(_))
+  }
+
+  prove if before.is_ready() { not_issued(before) == before.ahead() }
+  prove if before.is_ready() and event is not some(:command(_)) { not_issued(macros) == stop.ahead }
+  prove if event is some(:command(_)) { not_issued(macros) == stop.ahead[1..] }
+  if event is some(:command(command)) { command } else { none }
+}
+
 // A command that's taken back leaves the recording as if it had never been given.
 pub fn record_and_take_back(edit macros: Macros<Int>, command: Int) {
   proved require macros.is_faithful()

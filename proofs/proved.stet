@@ -72,6 +72,29 @@ proof fn steps_hold(script: Script<Int>, callers: [Place], place: Place, step: I
   }
 }
 
+// The steps that are still to be issued, by the run or after its stop is taken up.
+spec fn not_issued(macros: Macros<Int>) -> [[Place]] {
+  if not macros.is_playing() {
+    macros.script().starting_at(macros.stop_position() else [])
+  } else if macros.is_report_due() or macros.is_step_done() {
+    macros.script().after(macros.position())
+  } else {
+    macros.ahead()
+  }
+}
+
+// Whether the only stop is the one that's about to be taken up, and no macro has changed.
+spec fn is_on_course(macros: Macros<Int>, script: Script<Int>) -> Bool {
+  identical(macros.script(), script)
+    and identical(macros.current_script(), script)
+    and macros.input() is none
+    and if macros.is_starting() {
+      macros.is_taken_up() and macros.ahead() == script.starting_at(macros.stop_position() else [])
+    } else {
+      not macros.is_playing() or macros.stop_position() is none
+    }
+}
+
 // The rest is for macros that are only commands.
 
 spec fn are_just(steps: [Step<Int>], commands: [Int]) -> Bool {
