@@ -73,7 +73,7 @@ pub type Macros<Command: Owned + Copy> {
     @history.given.last() is some(:call(_, _))
   }
 
-  // A stop is at a step of the macros that its run began with.
+  // A stop is inside the macros that its run began with.
   claim if @stop is some(stop) {
     not stop.position.is_empty()
       and every place in stop.position { stop.library.has(place.macro_name) }
@@ -97,6 +97,7 @@ pub type Macros<Command: Owned + Copy> {
   claim every pub method except [play, take_up, next, report, resume, cancel] {
     identical(@run, old @run)
   }
+
   claim every pub method except [next, forget_stop] {
     @stop_position() == (old self).stop_position()
       and identical(@stop?.library, (old self).stop?.library)

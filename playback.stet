@@ -204,6 +204,9 @@ fn Playback.call(edit self, name: Str, repeat: Repeat) {
     and how == repeat
 
   claim if @library.has(name) { @ahead() == (old self).ahead()[1..] }
+  claim if @library.has(name) {
+    if @ahead().is_empty() { @phase is :closing(:finished) } else { @phase is :ready }
+  }
 
   if not @library.has(name) {
     @phase = :closing(:missing_macro(name))
@@ -277,6 +280,7 @@ fn Playback.advance(edit self) {
   proved require not @position.is_empty() and not @is_step_done
 
   claim @ahead() == (old self).script().after(old @position)
+  claim if @position.is_empty() { @phase is :closing(:finished) } else { @phase is :ready }
 
   @phase = :ready
   while not @position.is_empty() {

@@ -14,7 +14,7 @@ pub type Way =
 pub data Stop<Command: Owned> {
   position: List<Place>,
   edited: Set<Text>,
-  library: ProofOnly<Library<Command>>,  // The macros as they were when its run began.
+  library: ProofOnly<Library<Command>>,  // Those macros, for the claims alone.
 }
 
 // The outermost macro in the position that has been edited, if there is one.
