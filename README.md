@@ -54,7 +54,7 @@ This prints:
 repeated until a failure at "tick" step 1 (pass 3)
 a ok, b ok, c ok
 ```
-demo/main.stet is a small editor that also uses counters, prompts, cancellation and undo.
+demo/main.stet is a small editor that also uses counters, prompts, cancellation and undo, and takes up a run that failed.
 
 ## Recording and editing
 | Call | What it does |
@@ -89,13 +89,35 @@ A recording keeps each command once as it was given, beside its merged steps. `t
 
 A run's first event is `:begin_undo_group`, and its last is `:end_undo_group(outcome)`. The outcome has the position where the run stopped, and one of these endings: `:finished`, `:repeated_until_failure`, `:failed`, `:canceled`, `:out_of_steps(budget)`, `:missing_macro(name)` or `:counter_overflow(name)`. The first two mean that all went well.
 
-**Undo** is yours to do. Make all that happens between the two markers one entry, and don't undo from `play` until the second has come. Give each edit outside them an entry of its own, or undoing a run would lose what the person did afterward. The example above leaves that out, and the demo shows it.
+**Undo** is yours to do. Make all that happens between the two markers one entry, and don't undo from `play` or `take_up` until the second has come. Give each edit outside them an entry of its own, or undoing a run would lose what the person did afterward. The example above leaves that out, and the demo shows it.
 
 **While recording,** a run that has opened its undo group stays in the recording as one call, however it ends. The replay plays that call in full, even if the run failed or was canceled partway, so a person who doesn't want it should undo it. A run that's canceled before its first event leaves nothing, and needs no `take_back`. Nothing else is recorded from `play` on, so take the opening marker before you accept another key.
 
 **A failure** ends the innermost `:until_failure` repetition around it, and the macro that called that one goes on. If there's none, it stops the run.
 
 **The step budget** is 100,000 unless you pass another. Every step that's taken counts, at any depth and in every pass, including a call. Calls are never held on the native stack, so a macro may call itself as deeply as the budget allows.
+
+## Taking up a run
+A run that ends in any way but `:finished` leaves a *stop* at its closing marker, in place of any earlier one. The stop is at the outcome's position. But if a command was under way at a cancellation and then worked, it's at the next step, and if there's none, that run leaves no stop. A played run that leaves none keeps the earlier one, so a person can mend their work with another macro.
+
+| Call | What it does |
+|-|-|
+| `stop_position()` | Returns the stop's position, or none if there's no stop. |
+| `take_up(way, step_budget)` | Starts a run from the stop, whose events come from `next` as usual. It has its own undo group and budget, and uses up the stop at its opening marker. |
+| `forget_stop()` | Forgets the stop. |
+| `last_run_left_stop` | Whether the latest closing marker left a stop. |
+
+| `way` | Where the run begins |
+|-|-|
+| `:again`, the default | At the stop's step. A prompt asks afresh. |
+| `:skip_step` | As if that step had worked. Skipping a call skips all that it plays. |
+| `:skip_pass` | After the current pass of the innermost place whose repeat isn't once, or of the outermost if all are. |
+
+Passes keep their numbers, and the callers go on afterward. The run uses the counters and macros as they are at `take_up`, so a macro that was missing can be supplied first.
+
+`take_up` is refused with the first of these that applies: `:already_playing`, `:already_recording`, `:no_stop`, and `:edited_since_run(name)`. The last names the outermost macro in the stop's position that has been defined, edited, removed or saved over since that run was played or last taken up, even if its steps are the same.
+
+**Call `forget_stop` when the person undoes the run that left the stop,** or taking it up would go on from work that's no longer there. Keep the stop when they undo anything else. To tell which, save `last_run_left_stop` in the run's undo entry at its closing marker, as the demo does.
 
 A call that's refused fails with a `Problem`, and changes nothing. NOTES.md has the finer rules.
 
@@ -120,16 +142,23 @@ A call that's refused fails with a `Problem`, and changes nothing. NOTES.md has 
 - Undo markers come in pairs, with every command and prompt between them, and a run isn't over until its group is closed.
 - No call panics or runs forever, as long as your `merge` doesn't.
 
-The claims on playing compare each call with script.stet, which writes a run out in full. (`Script` and `Progress` are public only so that claims can name them.) In case that file is wrong, proved.stet also proves two laws about whole runs in which every command works and no prompt is answered:
+**Taking up**
+- A closing marker leaves a stop just when and where it's described above, and `last_run_left_stop` says whether it did. Apart from that, only `forget_stop` and the opening marker of a run that's taken up change the stop's position, and both remove it.
+- A run that's taken up has just the steps ahead of it that its `way` leaves, with their passes' numbers and their callers, and has all of its budget. The list under Playing holds for it too.
+- `take_up` is refused exactly for the four reasons above, in that order. If it isn't, each macro in the stop's position has the same steps as when the run that stopped began.
+
+The claims on playing compare each call with script.stet, which writes a run out in full. (`Script` and `Progress` are public only so that claims can name them.) In case that file is wrong, proved.stet also proves three laws about whole runs in which every command works and no prompt is answered:
 - Record any commands with no merging, and play them n times with enough budget. The run finishes, and issues exactly those commands n times over.
 - For any macros, a run of n passes that finishes has issued exactly the commands of its calls and repeats, in order. One that stops early has issued the start of that list.
+- Cancel such a run at any points after its opening marker, and take it up `:again` any number of times with any budgets, editing no macro. The commands that were issued are always the start of that same list, and are all of it once there's neither a run nor a stop.
 
 It also proves that `record` and then `take_back`, or `play` and then `cancel`, leave a recording as it was.
 
 ### Where the proofs stop
 - They're checked with Int or the demo's edits as the command type, and with the default `merge` or the demo's. The package never looks inside a command.
-- Whether your `merge` keeps the meaning of two commands, and whether your undo takes back a group and calls `take_back` when it should, is up to you. The demo's are only tested.
-- A recording's memory and the time that `take_back` takes were only measured.
-- The wording of positions, outcomes and problems is only tested, including how a long position is shortened. So are the defaults of `repeat` and `step_budget`.
+- Whether your `merge` keeps the meaning of two commands, and whether your undo takes back a group and calls `take_back` and `forget_stop` when it should, is up to you. The demo's are only tested.
+- A recording's memory and the time that `take_back` and `take_up` take were only measured.
+- The wording of positions, outcomes and problems is only tested, including how a long position is shortened. So are the defaults of `repeat`, `way` and `step_budget`.
+- A repetition until failure is taken to end after pass 2^56, counting from 0, since a position can't number another. No single run's budget gets there.
 
-The tests also compare playback with a plain recursive interpreter, on generated macros with failures, cancellations, answers, and changes to counters and macros during the run. They compare a recording with a plain list in the same way.
+The tests also compare playback with a plain recursive interpreter, on generated macros with failures, cancellations, answers, and changes to counters and macros during the run, and with stops that are taken up in each way. They compare a recording with a plain list in the same way.
