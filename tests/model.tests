@@ -29,6 +29,7 @@ type Reply =
 
 // What the person does about each stop. Once these run out, they leave it.
 data TakeUp { way: Way, budget: Budget }
+type TakeUps = List<TakeUp> where it.size <= 12
 
 // All that a caller can see. A command comes with its position and the counters' values.
 type Seen =
@@ -291,7 +292,7 @@ test "any runs are taken up as the interpreter does" (
   times: Times,
   budget: Few,
   replies: List<Reply>,
-  take_ups: List<TakeUp>,
+  take_ups: TakeUps,
 ) {
   expect actual(bodies, times, budget, replies, take_ups)
     == expected(Model { bodies, budget, replies, take_ups }, times)
