@@ -1,7 +1,9 @@
 # Notes
 
 ## Open questions
-- **Does an earlier stop survive a run that's canceled during its last command, if that works?** The ticket says that such a run "leaves no stop". Here the earlier one stays, as it does after a run that finishes, since nothing replaces it. The other way is to forget it.
+- **May a macro be renamed to the name that's being recorded?** The ticket doesn't say. Here that's a third refusal, since saving would replace the renamed macro, and if the recording had played it, would leave only a call to itself (rule 8). The other way is to refuse only when the recording leads to that macro, and otherwise let it be replaced.
+- **Does a recording follow its macro to the new name?** Here it keeps the name that it was started with, so renaming "tmp" while recording "tmp" again keeps both. The other way is for saving to replace the renamed macro.
+- **Should a stop follow a rename?** Here a rename is an edit like the others, so a run that stopped inside the renamed macro, or inside one that calls it, can't be taken up (rule 12). The other way is to rename the stop's places too, and take it up.
 
 ## What must always hold
 1. A macro does what I did, in the order that I did it, as many times as I asked.
@@ -16,6 +18,8 @@
 10. A recording's memory stays in proportion to what was recorded.
 11. However often a run is canceled or runs out of steps, taking it up again does just what the unbroken run would have done. No step is done twice, and none is lost unless I skip it.
 12. I'm never taken into the middle of a macro that has changed since its run began.
+13. A rename leaves no macro calling the old name.
+14. Apart from that name, a rename leaves every macro with just the steps that it had.
 
 ## Other rules
 - A failure ends the nearest repetition that was asked to go until failure, with everything inside it, and the macro that called it goes on. If there's none, it ends the whole run, so a failure in "repeat 5 times" also stops that macro's caller.
@@ -41,8 +45,13 @@
 - A step that would overflow a 64-bit counter leaves it as it was, and stops the run, even inside a repetition until failure.
 - In words, a position of up to five places is shown in full, outermost first. A longer one shows its two outermost and two innermost places, and how many are between them.
 - A run that ends in any way but "finished" leaves a stop at its closing marker, in place of any earlier one. That includes one that "repeated until a failure". A run that's played and leaves no stop keeps the earlier one.
+- A run that's canceled during its last command, which then works, leaves an earlier stop alone.
 - The stop is at the outcome's position, unless a command was under way at a cancellation and then worked. Then it's at the next step, and if there's none, the run leaves no stop. A prompt's answer counts as such a command once it's been issued. Before that it's dropped, and the prompt asks afresh.
 - A run that's taken up keeps its passes' numbers and its callers, and has its own undo group and budget. What's skipped costs nothing, and neither do the calls that it's already inside.
 - Taking up uses up the stop at the opening marker, so canceling before that leaves the stop as it was. Forgetting the stop doesn't affect a run that has been played or taken up.
 - `take_up` is refused during a run, then while recording, then if there's no stop, and then if a macro in the stop's position has been defined, edited, removed or saved over since that run was played or last taken up. That's so even if its steps are the same, or a skip would leave it at once. An edit that was refused doesn't count.
 - A repetition until failure ends after the last pass that a `Size` can number, as a counted one ends. It would take 2^56 passes and more than one run to get there.
+- A rename changes every call to the macro, including its own and those that repeat 0 times, and no counter, label or command. Names are compared exactly. A call that already had the new name now finds the macro.
+- `rename` is refused if there's no such macro, then if another has the new name, even an empty one, and then if the new name is being recorded. Renaming a macro to its own name always works, and isn't an edit.
+- A rename changes the calls in a recording that's under way too, but not the name that it will be saved under.
+- A rename counts as an edit of the old name, the new name and each macro with a call that it changed. A run that has begun and a stop go on showing the names that they had.
