@@ -79,3 +79,12 @@ test "a run that leaves no stop keeps the earlier one" {
   expect cancel_during(edit macros, 0, succeeded: true) == `] canceled at "other" step 1`
   expect stop_text(macros) == `"m" step 2` and not macros.last_run_left_stop
 }
+
+test "a run that's canceled during its last command, which then works, leaves an earlier stop alone" {
+  var macros = one_macro(commands("uv"))
+  macros.define("k", commands("w"))
+  _ = play(edit macros, "m", step_budget: 1)
+  macros.play("k")
+  expect cancel_during(edit macros, 0, succeeded: true) == `] canceled at "k" step 1`
+  expect stop_text(macros) == `"m" step 2`
+}
