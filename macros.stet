@@ -12,6 +12,7 @@ import ./history { History }
 import ./outcome
 import ./playback { Playback }
 import ./problem
+import ./renaming { has_call, rename_calls }
 import ./script
 import ./steps { Library }
 import ./stop { Stop }
@@ -86,7 +87,7 @@ pub type Macros<Command: Owned + Copy> {
   }
 
   // Each part of the state is changed only by the calls that are about it.
-  claim every pub method except [define, replace_steps, remove, stop_recording] {
+  claim every pub method except [define, replace_steps, remove, rename, stop_recording] {
     identical(@library, old @library)
   }
 
@@ -104,13 +105,25 @@ pub type Macros<Command: Owned + Copy> {
   }
 
   claim every pub method except [next] { @last_run_left_stop == old @last_run_left_stop }
-  claim every pub method except [define, replace_steps, remove, stop_recording, next, forget_stop] {
-    identical(@stop, old @stop)
-  }
+  claim every pub method except [
+    define,
+    replace_steps,
+    remove,
+    rename,
+    stop_recording,
+    next,
+    forget_stop,
+  ] { identical(@stop, old @stop) }
 
-  claim every pub method except [define, replace_steps, remove, stop_recording, play, take_up] {
-    identical(@edited_during_run, old @edited_during_run)
-  }
+  claim every pub method except [
+    define,
+    replace_steps,
+    remove,
+    rename,
+    stop_recording,
+    play,
+    take_up,
+  ] { identical(@edited_during_run, old @edited_during_run) }
 
   claim every pub method except [next, report] { @is_step_done() == (old self).is_step_done() }
   claim every pub method { identical(@merge, old @merge) }
@@ -239,6 +252,23 @@ pub fn Macros.remove(edit self, name: Str) -> List<Step<Command>>? {
 
   @note_edit(name)
   @library.edit_value(library => library.swap_remove(name))
+}
+
+// Gives a macro a new name, and has every call to it use that name.
+pub fn Macros.rename(edit self, name: Str, new_name: Str) fails Problem {
+  if not @library.has(name) { fail :no_such_macro(name) }
+  if new_name == name { return }
+  if @library.has(new_name) { fail :name_taken(new_name) }
+
+  for caller in @library.keys() {
+    if has_call(@library[caller], name) {
+      @note_edit(caller)
+      @library.edit_value(library => rename_calls(edit library[caller], name, new_name))
+    }
+  }
+
+  moved = @remove(name) else panic("the macro was found above")
+  @define(new_name, moved)
 }
 
 fn Macros.note_edit(edit self, name: Str) {

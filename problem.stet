@@ -12,6 +12,7 @@ pub type Problem =
   | counter_overflow(name: Text)
   | no_stop
   | edited_since_run(name: Text)
+  | name_taken(name: Text)
 
 pub Problem is Shown {
   fn text(self) -> Text {
@@ -28,6 +29,7 @@ pub Problem is Shown {
       :counter_overflow(name) => "the counter \"{name}\" would overflow"
       :no_stop => "there's no stopped run to take up"
       :edited_since_run(name) => "\"{name}\" has been edited since that run began"
+      :name_taken(name) => "there's already a macro named \"{name}\""
     }
   }
 }

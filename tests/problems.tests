@@ -15,4 +15,5 @@ test message {
   :not_paused                => "no macro is paused at a prompt"
   :no_stop                   => "there's no stopped run to take up"
   :edited_since_run("m")     => `"m" has been edited since that run began`
+  :name_taken("m")           => `there's already a macro named "m"`
 }

@@ -1,0 +1,13 @@
+// Gives the calls to a macro its new name.
+
+import ./steps { Step }
+
+pub fn has_call<Command: Owned>(steps: [Step<Command>], name: Str) -> Bool {
+  steps.any(step => step is :call(called, _) and called == name)
+}
+
+pub fn rename_calls<Command: Owned>(edit steps: List<Step<Command>>, name: Str, new_name: Str) {
+  for edit step in steps {
+    if step is :call(called, repeat) and called == name { step = :call(new_name, repeat) }
+  }
+}
