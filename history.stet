@@ -1,5 +1,6 @@
 // What a recording was given, before any of it was merged, so that a part can be taken back.
 
+import ./renaming
 import ./steps { Step }
 
 // A merged step is worked out again from its commands. Keeping each of its earlier versions would
@@ -70,6 +71,12 @@ pub fn History.take_back(
   }
 
   true
+}
+
+// Renames the calls in the recording's steps, and in what they're worked out from.
+pub fn History.rename_calls(edit self, edit steps: List<Step<Command>>, name: Str, new_name: Str) {
+  renaming.rename_calls(edit steps, name, new_name)
+  renaming.rename_calls(edit @given, name, new_name)
 }
 
 pub spec fn History.step_count(self) -> Int { @starts.size }

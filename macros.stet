@@ -67,6 +67,7 @@ pub type Macros<Command: Owned + Copy> {
     take_back,
     play,
     cancel,
+    rename,
   ] { identical(@given(), (old self).given()) }
 
   // Until a run begins, its call is the last thing that a recording was given.
@@ -138,6 +139,7 @@ pub type Macros<Command: Owned + Copy> {
     take_back,
     play,
     cancel,
+    rename,
   ] { identical(@recording, old @recording) }
 
   // A run keeps to the macros that it began with, and only `next` spends its budget.
@@ -154,7 +156,7 @@ pub type Macros<Command: Owned + Copy> {
   }
 
   // Nothing that happens during a run gets into a recording.
-  claim every pub method except [stop_recording, discard_recording, cancel] {
+  claim every pub method except [stop_recording, discard_recording, cancel, rename] {
     if (old self).is_playing() { identical(@recording, old @recording) }
   }
 
@@ -254,11 +256,19 @@ pub fn Macros.remove(edit self, name: Str) -> List<Step<Command>>? {
   @library.edit_value(library => library.swap_remove(name))
 }
 
-// Gives a macro a new name, and has every call to it use that name.
+// Gives a macro a new name, and has every call to it use that name, even in a recording that's
+// under way. That recording keeps its own name.
 pub fn Macros.rename(edit self, name: Str, new_name: Str) fails Problem {
   if not @library.has(name) { fail :no_such_macro(name) }
   if new_name == name { return }
   if @library.has(new_name) { fail :name_taken(new_name) }
+
+  // Saving the recording would replace this macro, perhaps with just a call to itself.
+  if @recording?.name == new_name { fail :name_being_recorded(new_name) }
+
+  if edit @recording is some(recording) {
+    @history.rename_calls(edit recording.steps, name, new_name)
+  }
 
   for caller in @library.keys() {
     if has_call(@library[caller], name) {

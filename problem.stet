@@ -13,6 +13,7 @@ pub type Problem =
   | no_stop
   | edited_since_run(name: Text)
   | name_taken(name: Text)
+  | name_being_recorded(name: Text)
 
 pub Problem is Shown {
   fn text(self) -> Text {
@@ -30,6 +31,7 @@ pub Problem is Shown {
       :no_stop => "there's no stopped run to take up"
       :edited_since_run(name) => "\"{name}\" has been edited since that run began"
       :name_taken(name) => "there's already a macro named \"{name}\""
+      :name_being_recorded(name) => "a macro named \"{name}\" is being recorded"
     }
   }
 }

@@ -16,4 +16,5 @@ test message {
   :no_stop                   => "there's no stopped run to take up"
   :edited_since_run("m")     => `"m" has been edited since that run began`
   :name_taken("m")           => `there's already a macro named "m"`
+  :name_being_recorded("m")  => `a macro named "m" is being recorded`
 }

@@ -1,5 +1,5 @@
 import macros { Macros, Step }
-import ./helpers { call, commands, one_macro, play, type_in }
+import ./helpers { call, commands, drain, one_macro, play, stop_text, take_up, type_in }
 
 test "a macro keeps its steps under the new name, and the old one is free" {
   var macros = Macros<Char>.new()
@@ -87,4 +87,122 @@ test "a macro that 100,000 others call is renamed during a run" {
   for number in 0..100_000 {
     expect macros.steps_of("{number}") == commands("v") + call("z")
   }
+}
+
+// "m" calls "inner", which does u and then calls "last".
+fn three_deep() -> Macros<Char> {
+  var macros = one_macro(call("inner") + commands("w"))
+  macros.define("inner", commands("u") + call("last"))
+  macros.define("last", commands("v"))
+  macros
+}
+
+test "a run that has been played goes on with the names that it began with" {
+  var macros = three_deep()
+  macros.play("m", step_budget: 3)
+  macros.rename("last", "z")
+  expect drain(edit macros)
+    == `[u] used up its step budget of 3 at "m" step 1 > "inner" step 2 > "last" step 1`
+}
+
+// Stops a run of "m" after this budget, with a rename during it or after it, and takes it up.
+fn taken_up_after_rename(step_budget: Size, name: Str, new_name: Str) -> Text {
+  var macros = three_deep()
+  is_during_run = each(true, false)
+  macros.play("m", step_budget: step_budget)
+  if is_during_run {
+    macros.rename(name, new_name) catch _ {}
+  }
+
+  _ = drain(edit macros)
+  if not is_during_run {
+    macros.rename(name, new_name) catch _ {}
+  }
+
+  take_up(edit macros) catch problem { "{problem}" }
+}
+
+test taken_up_after_rename {
+  0, "m", "z"         => `"m" has been edited since that run began`
+  0, "inner", "z"     => `"m" has been edited since that run began`
+  1, "last", "z"      => `"inner" has been edited since that run began`
+  0, "last", "z"      => "[uvw] finished"
+  1, "inner", "inner" => "[uvw] finished"
+  1, "inner", "last"  => "[uvw] finished"
+  1, "gone", "inner"  => "[uvw] finished"
+}
+
+test "a stop isn't taken up in another macro that has been given its name" {
+  var macros = one_macro(commands("uv"))
+  macros.define("other", commands("xy"))
+  _ = play(edit macros, "m", step_budget: 1)
+  macros.rename("m", "t")
+  macros.rename("other", "m")
+  expect macros.take_up() fails :edited_since_run("m")
+  expect stop_text(macros) == `"m" step 2`
+}
+
+test "a macro that was missing can be supplied by a rename" {
+  var macros = one_macro(call("later") + commands("v"))
+  macros.define("tmp", commands("u"))
+  expect play(edit macros, "m") == `[] found no macro named "later" at "m" step 1`
+  macros.rename("tmp", "later")
+  expect take_up(edit macros) == "[uv] finished"
+}
+
+test "a recording's calls use the new name, even if the rename comes during their run" {
+  var macros = one_macro(commands("u"))
+  is_during_run = each(true, false)
+  macros.start_recording("new")
+  macros.play("m", :times(2))
+  if is_during_run { macros.rename("m", "z") }
+  expect drain(edit macros) == "[uu] finished"
+  if not is_during_run { macros.rename("m", "z") }
+  macros.stop_recording()
+  expect macros.steps_of("new") == call("z", :times(2))
+  expect play(edit macros, "new") == "[uu] finished"
+}
+
+test "a call that was renamed is still taken back, or removed by an early cancellation" {
+  var macros = one_macro(commands("u"))
+  macros.start_recording("new")
+  _ = play(edit macros, "m")
+  macros.play("m")
+  macros.rename("m", "z")
+  macros.cancel()
+  expect macros.recording?.steps == call("z")
+  expect macros.take_back() and macros.recording?.steps == commands("")
+}
+
+test "a macro can't be given the name that's being recorded" {
+  var macros = one_macro(commands("u"))
+  macros.start_recording("new")
+  if each(true, false) { _ = play(edit macros, "m") }
+  expect macros.rename("m", "new") fails :name_being_recorded("new")
+  macros.stop_recording()
+  expect macros.steps_of("m") == commands("u")
+}
+
+test "that refusal comes last, and doesn't stop a rename to a macro's own name" {
+  var macros = one_macro(commands("u"))
+  macros.define("a", [])
+  macros.start_recording("m")
+  expect macros.rename("gone", "m") fails :no_such_macro("gone")
+  expect macros.rename("a", "m") fails :name_taken("m")
+  expect macros.rename("m", "m") succeeds
+}
+
+test "a recording that hasn't been saved is nothing to rename" {
+  var macros = Macros<Char>.new()
+  macros.start_recording("tmp")
+  expect macros.rename("tmp", "tick") fails :no_such_macro("tmp")
+}
+
+test "renaming a macro while its name is being recorded again keeps both" {
+  var macros = one_macro(commands("u"))
+  macros.start_recording("m")
+  type_in(edit macros, "v")
+  macros.rename("m", "kept")
+  macros.stop_recording()
+  expect macros.steps_of("kept") == commands("u") and macros.steps_of("m") == commands("v")
 }

@@ -105,6 +105,7 @@ type Act =
   | play(cancel_after: Few, passes: Few)
   | take_back
   | start_again
+  | rename
 
 // Whether two texts join depends on all that's been joined so far, so steps break at odd places.
 fn join_short(earlier: Command, later: Command) -> Command? {
@@ -146,7 +147,8 @@ fn run_opens_group(edit macros: Macros<Command>, cancel_after: Few) -> Bool {
 
 test "a recording holds just what I did and didn't take back, in order" (acts: List<Act>) {
   var macros = Macros<Command>.new(join_short), done = List<Step<Command>>(), count = 0
-  macros.define("m", [:prompt("?")])
+  var played = "m"
+  macros.define(played, [:prompt("?")])
   macros.start_recording("new")
 
   // At the end, everything that's left is taken back too.
@@ -170,8 +172,8 @@ test "a recording holds just what I did and didn't take back, in order" (acts: L
         count += 1
       }
       :play(cancel_after, passes) => {
-        macros.play("m", :times(passes))
-        if run_opens_group(edit macros, cancel_after) { done.push(:call("m", :times(passes))) }
+        macros.play(played, :times(passes))
+        if run_opens_group(edit macros, cancel_after) { done.push(:call(played, :times(passes))) }
       }
       :take_back => {
         latest = done.find_last_where(step => step is :command(_) | :call(_, _))
@@ -182,6 +184,11 @@ test "a recording holds just what I did and didn't take back, in order" (acts: L
         macros.discard_recording()
         macros.start_recording("new")
         done.clear()
+      }
+      :rename => {
+        macros.rename(played, played + "m")
+        played.add("m")
+        done = done.map(step => if step is :call(_, repeat) { :call(played, repeat) } else { step })
       }
     }
 
