@@ -206,3 +206,39 @@ test "renaming a macro while its name is being recorded again keeps both" {
   macros.stop_recording()
   expect macros.steps_of("kept") == commands("u") and macros.steps_of("m") == commands("v")
 }
+
+type Name = a | b | c | d | e
+type Few = Int where 0 <= it <= 2
+type Calls = List<(Few, Few)> where it.size <= 3
+
+// Each macro types a letter of its own, sets a counter that has its name, and makes its calls.
+fn macros_named(names: [Str; 3], calls: [Calls; 3]) -> Macros<Char> {
+  var macros = Macros<Char>.new()
+  for index, own in calls {
+    original = Name.all[index].name
+    steps: List<Step<Char>> = own.map(((called, count)) => :call(names[called], :times(count)))
+    macros.define(names[index], commands(original) + [Step<Char>.set_counter(original, 1)] + steps)
+  }
+
+  macros
+}
+
+test "after any renames, the macros are as if they had been written with those names" (
+  calls: [Calls; 3],
+  renames: List<(Name, Name)>,
+) {
+  var names: [Str; 3] = ["a", "b", "c"]
+  var macros = macros_named(names, calls)
+  for (from, to) in renames {
+    if names.find(from.name) is some(at) and (from == to or not names.has(to.name)) {
+      macros.rename(from.name, to.name)
+      names[at] = to.name
+    } else {
+      expect macros.rename(from.name, to.name) fails :no_such_macro(_) | :name_taken(_)
+    }
+
+    wanted = macros_named(names, calls)
+    expect macros.names() == wanted.names()
+    for name in names { expect macros.steps_of(name) == wanted.steps_of(name) }
+  }
+}
