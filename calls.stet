@@ -49,7 +49,7 @@ spec fn Chain.goes<Command: Owned>(self, library: Library<Command>, start: Str, 
     and every at in 1..@names.size { calls(library, @names[at - 1], @names[at]) }
 }
 
-spec fn calls<Command: Owned>(library: Library<Command>, caller: Str, called: Str) -> Bool {
+pub spec fn calls<Command: Owned>(library: Library<Command>, caller: Str, called: Str) -> Bool {
   library.get(caller) is some(steps)
     and any step in steps { step is :call(name, _) and name == called }
 }

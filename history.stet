@@ -1,6 +1,6 @@
 // What a recording was given, before any of it was merged, so that a part can be taken back.
 
-import ./renaming
+import ./renaming { renamed }
 import ./steps { Step }
 
 // A merged step is worked out again from its commands. Keeping each of its earlier versions would
@@ -73,8 +73,29 @@ pub fn History.take_back(
   true
 }
 
-// Renames the calls in the recording's steps, and in what they're worked out from.
-pub fn History.rename_calls(edit self, edit steps: List<Step<Command>>, name: Str, new_name: Str) {
+// Renames the calls in the recording's steps, and in what they're worked out from. No command
+// changes, so nothing has to be merged again, and only the claims use `merge`.
+pub fn History.rename_calls(
+  edit self,
+  edit steps: List<Step<Command>>,
+  name: Str,
+  new_name: Str,
+  merge: fn(Command, Command) -> Command?,
+) {
+  claim identical(steps, renamed(old steps, name, new_name))
+  claim identical(@given, renamed(old @given, name, new_name))
+  claim if (old self).explains(old steps, merge) { @explains(steps, merge) }
+
+  proof renaming_keeps_merges(@given, name, new_name, merge)
+  prove every start in @starts {
+    identical(
+      merged(renamed(@given, name, new_name)[..start], merge),
+      renamed(merged(@given[..start], merge), name, new_name),
+    )
+  } by {
+    renaming_keeps_merges(@given[..start], name, new_name, merge)
+  }
+
   renaming.rename_calls(edit steps, name, new_name)
   renaming.rename_calls(edit @given, name, new_name)
 }
@@ -107,5 +128,24 @@ spec fn merged<Command: Owned>(
     before[..before.size - 1] + [Step.command(both)]
   } else {
     before + [last]
+  }
+}
+
+// Merging only looks at commands, and renaming only at calls, so either can come first.
+proof fn renaming_keeps_merges<Command: Owned>(
+  given: [Step<Command>],
+  name: Str,
+  new_name: Str,
+  merge: fn(Command, Command) -> Command?,
+) {
+  decreases given.size
+
+  claim identical(
+    merged(renamed(given, name, new_name), merge),
+    renamed(merged(given, merge), name, new_name),
+  )
+
+  if not given.is_empty() {
+    renaming_keeps_merges(given[..given.size - 1], name, new_name, merge)
   }
 }

@@ -6,13 +6,13 @@ pub module
 must not panic
 must terminate
 
-import ./calls { has_chain, leads_to }
+import ./calls { calls, has_chain, leads_to }
 import ./counters { Counters }
 import ./history { History }
 import ./outcome
 import ./playback { Playback }
 import ./problem
-import ./renaming { has_call, rename_calls }
+import ./renaming { has_call, rename_calls, renamed }
 import ./script
 import ./steps { Library }
 import ./stop { Stop }
@@ -259,6 +259,55 @@ pub fn Macros.remove(edit self, name: Str) -> List<Step<Command>>? {
 // Gives a macro a new name, and has every call to it use that name, even in a recording that's
 // under way. That recording keeps its own name.
 pub fn Macros.rename(edit self, name: Str, new_name: Str) fails Problem {
+  claim if (old self).steps_of(name) is none {
+    fails :no_such_macro(missing) and missing == name
+  } else if new_name == name {
+    succeeds
+  } else if (old self).steps_of(new_name) is not none {
+    fails :name_taken(taken) and taken == new_name
+  } else if old @recording?.name == new_name {
+    fails :name_being_recorded(taken) and taken == new_name
+  } else {
+    succeeds
+  }
+
+  claim if fails or new_name == name { identical(self, old self) }
+
+  // Apart from that name, every macro keeps just the steps that it had, and so does a recording.
+  claim if succeeds and new_name != name {
+    @steps_of(name) is none and every each: Text {
+      each == name or match (old self).steps_of(if each == new_name { name } else { each[..] }) {
+        some(before) => identical(@steps_of(each), some(renamed(before, name, new_name)))
+        none => @steps_of(each) is none
+      }
+    }
+  }
+
+  claim @recording?.name == old @recording?.name
+  claim if succeeds and new_name != name {
+    identical(@given(), renamed((old self).given(), name, new_name))
+      and identical(
+        @recording?.steps else [],
+        renamed(old @recording?.steps else [], name, new_name),
+      )
+  }
+
+  // No macro is left calling the old name.
+  claim if succeeds and new_name != name {
+    every caller: Text { not calls(@library, caller, name) }
+  }
+
+  // It counts as an edit of just the two names and the callers.
+  claim if succeeds and new_name != name {
+    every each: Text {
+      @has_noted_edit_if(
+        each == name or each == new_name or calls(old @library, each, name),
+        each,
+        since: old self,
+      )
+    }
+  }
+
   if not @library.has(name) { fail :no_such_macro(name) }
   if new_name == name { return }
   if @library.has(new_name) { fail :name_taken(new_name) }
@@ -267,18 +316,43 @@ pub fn Macros.rename(edit self, name: Str, new_name: Str) fails Problem {
   if @recording?.name == new_name { fail :name_being_recorded(new_name) }
 
   if edit @recording is some(recording) {
-    @history.rename_calls(edit recording.steps, name, new_name)
+    @history.rename_calls(edit recording.steps, name, new_name, @merge)
   }
 
-  for caller in @library.keys() {
+  @rename_in_callers(name, new_name)
+  moved = @remove(name) else panic("the macro was found above")
+  @define(new_name, moved)
+}
+
+fn Macros.rename_in_callers(edit self, name: Str, new_name: Str) {
+  claim every each: Text { @has_renamed_calls(each, name, new_name, since: old self) }
+  claim every each: Text {
+    @has_noted_edit_if(calls(old @library, each, name), each, since: old self)
+  }
+
+  callers = @library.keys()
+  for done, caller in callers {
+    invariant every each: Text {
+      if callers[..done].has(each) {
+        @has_renamed_calls(each, name, new_name, since: old self)
+      } else {
+        identical(@library.get(each), (old @library).get(each))
+      }
+    }
+
+    invariant every each: Text {
+      @has_noted_edit_if(
+        callers[..done].has(each) and calls(old @library, each, name),
+        each,
+        since: old self,
+      )
+    }
+
     if has_call(@library[caller], name) {
       @note_edit(caller)
       @library.edit_value(library => rename_calls(edit library[caller], name, new_name))
     }
   }
-
-  moved = @remove(name) else panic("the macro was found above")
-  @define(new_name, moved)
 }
 
 fn Macros.note_edit(edit self, name: Str) {
@@ -890,6 +964,34 @@ pub spec fn Macros.has_noted_edit(self, name: Str, since: Macros<Command>) -> Bo
       and (not @is_playing()
         or @edited_during_run.has(other) == (other == name or since.edited_during_run.has(other)))
   }
+}
+
+// Whether this macro is as it was, but for the name in its calls.
+pub spec fn Macros.has_renamed_calls(
+  self,
+  caller: Str,
+  name: Str,
+  new_name: Str,
+  since: Macros<Command>,
+) -> Bool {
+  match since.steps_of(caller) {
+    some(before) => identical(@steps_of(caller), some(renamed(before, name, new_name)))
+    none => @steps_of(caller) is none
+  }
+}
+
+// Whether they count this macro as edited just if it's been edited now, or they already did.
+pub spec fn Macros.has_noted_edit_if(
+  self,
+  is_edited: Bool,
+  name: Str,
+  since: Macros<Command>,
+) -> Bool {
+  (@stop is none
+      or @is_edited_since_stopped_run(name)
+        == (is_edited or since.is_edited_since_stopped_run(name)))
+    and (not @is_playing()
+      or @edited_during_run.has(name) == (is_edited or since.edited_during_run.has(name)))
 }
 
 // Whether the run that has just closed left a stop with just these steps ahead of it. If there are
