@@ -4,7 +4,9 @@
 // These say what the person gets in the end, without positions or a script.
 part proofs/proved
 
+import ./calls { calls }
 import ./macros { Macros, Outcome, Place, Progress, Repeat, Script, Step }
+import ./renaming { renamed }
 import ./script { horizon }
 import ./steps { Library }
 
@@ -183,6 +185,32 @@ pub fn play_and_cancel(edit macros: Macros<Int>, name: Str, repeat: Repeat) {
 
   macros.play(name, repeat)
   macros.cancel()
+}
+
+// A rename changes no macro's commands, at any depth, unless a call was waiting for the new name.
+pub fn rename_and_compare(
+  edit macros: Macros<Int>,
+  name: Str,
+  new_name: Str,
+  played: Str,
+  repeat: Repeat,
+) {
+  spec before = (old macros).current_script().library
+  spec played_now = if played == name { new_name } else { played }
+
+  proved require macros.steps_of(played) is not none
+  proved require every caller: Text { not calls(macros.current_script().library, caller, new_name) }
+
+  claim if succeeds {
+    commands_of(macros.current_script().library, :call(played_now, repeat), horizon, horizon)
+      == commands_of(before, :call(played, repeat), horizon, horizon)
+  }
+
+  macros.rename(name, new_name)
+  spec after = macros.current_script().library
+  proof if name != new_name {
+    renamed_call_holds(before, after, name, new_name, played, repeat, horizon)
+  }
 }
 
 // The commands that a step stands for, with calls followed this deep, and with `endless` passes for

@@ -95,6 +95,69 @@ spec fn is_on_course(macros: Macros<Int>, script: Script<Int>) -> Bool {
     }
 }
 
+// Whether `after` is `before` with one macro renamed, to a name that nothing had or called.
+spec fn is_renaming(before: Library<Int>, after: Library<Int>, name: Str, new_name: Str) -> Bool {
+  before.has(name)
+    and not before.has(new_name)
+    and (every caller: Text { not calls(before, caller, new_name) })
+    and every each: Text {
+      each == new_name or match before.get(each) {
+        some(steps) => after.get(if each == name { new_name } else { each[..] }) is some(now)
+          and identical(now[..], renamed(steps, name, new_name))
+        none => not after.has(each)
+      }
+    }
+}
+
+proof fn renamed_call_holds(
+  before: Library<Int>,
+  after: Library<Int>,
+  name: Str,
+  new_name: Str,
+  called: Str,
+  repeat: Repeat,
+  depth: Int,
+) {
+  decreases (depth, 0)
+  require is_renaming(before, after, name, new_name) and called != new_name and depth >= 0
+
+  claim commands_of(
+    after,
+    :call(if called == name { new_name } else { called }, repeat),
+    depth,
+    horizon,
+  ) == commands_of(before, :call(called, repeat), depth, horizon)
+
+  if depth > 0 and before.has(called) {
+    prove not calls(before, called, new_name)
+    renamed_steps_hold(before, after, name, new_name, before[called], depth - 1)
+  }
+}
+
+proof fn renamed_steps_hold(
+  before: Library<Int>,
+  after: Library<Int>,
+  name: Str,
+  new_name: Str,
+  steps: [Step<Int>],
+  depth: Int,
+) {
+  decreases (depth, 1 + steps.size)
+  require is_renaming(before, after, name, new_name) and depth >= 0
+  require every step in steps { step is not :call(called, _) or called != new_name }
+
+  claim renamed(steps, name, new_name).flat_map(inner => commands_of(after, inner, depth, horizon))
+    == steps.flat_map(inner => commands_of(before, inner, depth, horizon))
+
+  if steps.last() is some(last) {
+    if last is :call(called, repeat) {
+      renamed_call_holds(before, after, name, new_name, called, repeat, depth)
+    }
+
+    renamed_steps_hold(before, after, name, new_name, steps[..steps.size - 1], depth)
+  }
+}
+
 // The rest is for macros that are only commands.
 
 spec fn are_just(steps: [Step<Int>], commands: [Int]) -> Bool {
