@@ -129,7 +129,6 @@ proof fn renamed_call_holds(
   ) == commands_of(before, :call(called, repeat), depth, horizon)
 
   if depth > 0 and before.has(called) {
-    prove not calls(before, called, new_name)
     renamed_steps_hold(before, after, name, new_name, before[called], depth - 1)
   }
 }
