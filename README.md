@@ -68,12 +68,15 @@ demo/main.stet is a small editor that also uses counters, prompts, cancellation 
 | `counter(name)` | Reads a counter. Have one of your commands call it, to type a running number. |
 | `names()`, `steps_of(name)` | Reads the macros. |
 | `define(name, steps)`, `replace_steps(name, from, to, steps)`, `remove(name)` | Edits them. |
+| `rename(name, new_name)` | Gives a macro a new name, and has every call to it use that name. |
 
 A `Step` is `:command(command)`, `:call(name, repeat)`, `:prompt(label)`, `:set_counter(name, value)` or `:add_to_counter(name, amount)`. Steps are plain data, which you can show in an editor or save in your own format.
 
 `play` and the calls that change a counter record themselves. So if a key of yours makes one of those calls, don't also pass that key to `record`.
 
 **Call `take_back` once each time that the person undoes** a command that you passed to `record`, or a whole run. If one undo takes back several such commands, call it once for each. Don't call it if there was nothing to undo, or for something that isn't recorded as a command, such as what was typed for `record_prompt`, since it would remove the command before that.
+
+**A rename** changes the calls in every macro, including the macro's own, and in a recording that's under way. It changes no counter, label or command, nor the name that the recording will be saved under. It's refused with the first of these that applies: `:no_such_macro(name)`, `:name_taken(new_name)` if another macro has that name, and `:name_being_recorded(new_name)`, since saving would replace the macro. Renaming a macro to its own name works, and changes nothing. It looks through every macro, which takes about 10 ms for 100,000 short ones. As with any edit, a run that has been played goes on with the macros as they were.
 
 A recording keeps each command once as it was given, beside its merged steps. `take_back` merges the rest of that step again, so it takes about as long as recording that step and those after it did.
 
@@ -115,7 +118,7 @@ A run that ends in any way but `:finished` leaves a *stop* at its closing marker
 
 Passes keep their numbers, and the callers go on afterward. The run uses the counters and macros as they are at `take_up`, so a macro that was missing can be supplied first.
 
-`take_up` is refused with the first of these that applies: `:already_playing`, `:already_recording`, `:no_stop`, and `:edited_since_run(name)`. The last names the outermost macro in the stop's position that has been defined, edited, removed or saved over since that run was played or last taken up, even if its steps are the same.
+`take_up` is refused with the first of these that applies: `:already_playing`, `:already_recording`, `:no_stop`, and `:edited_since_run(name)`. The last names the outermost macro in the stop's position that has been defined, edited, removed or saved over since that run was played or last taken up, even if its steps are the same. A rename counts as an edit of both names, and of each macro with a call that it changed.
 
 **Call `forget_stop` when the person undoes the run that left the stop,** or taking it up would go on from work that's no longer there. Keep the stop when they undo anything else. To tell which, save `last_run_left_stop` in the run's undo entry at its closing marker, as the demo does.
 
@@ -126,9 +129,11 @@ A call that's refused fails with a `Problem`, and changes nothing. NOTES.md has 
 - While you record, each command, prompt and change to a counter is added at the end, just as it was given. A command replaces the one before it exactly when `merge` joins the two, and then with `merge`'s answer.
 - Playing a macro while recording adds one call to the recording, and nothing is added while the run lasts. Canceling removes that call if the run has had no event, and otherwise leaves it.
 - `take_back` removes just the latest command or call that was given, and returns true. If there's none, or a run is playing, it returns false and changes nothing.
-- After any calls, a recording's steps are what was given and not removed in one of those two ways, merged in order from the start.
+- After any calls, a recording's steps are what was given and not removed in one of those two ways, with its calls as they've been renamed, merged in order from the start.
 - While a macro that has steps is being recorded again, `play` refuses exactly those macros from which a chain of calls leads to it, and that macro itself.
-- `define`, `replace_steps`, `remove` and `stop_recording` store or remove exactly the steps that they should, and leave every other macro alone. No other call changes a macro, and none changes the macros of a run that has begun.
+- `define`, `replace_steps`, `remove` and `stop_recording` store or remove exactly the steps that they should, and leave every other macro alone.
+- A rename leaves no macro with the old name, and none calling it. Apart from that name, every macro keeps just the steps that it had, and so does a recording. It's refused exactly for the three reasons above, in that order, and a rename to the macro's own name changes nothing.
+- No other call changes a macro, and none changes the macros of a run that has begun.
 - `names` lists each macro once, in sorted order.
 - A counter changes only by `set_counter`, `add_to_counter` or a step of a run. Each changes just the counter that it names, to the exact value, and the two calls work during a run too.
 - A call that's refused changes nothing. It's refused only for a reason that `Problem` lists, and fails with that reason and the name or range that it was given.
@@ -152,12 +157,12 @@ The claims on playing compare each call with script.stet, which writes a run out
 - For any macros, a run of n passes that finishes has issued exactly the commands of its calls and repeats, in order. One that stops early has issued the start of that list.
 - Cancel such a run at any points after its opening marker, and take it up `:again` any number of times with any budgets, editing no macro. The commands that were issued are always the start of that same list, and are all of it once there's neither a run nor a stop.
 
-It also proves that `record` and then `take_back`, or `play` and then `cancel`, leave a recording as it was.
+It also proves that `record` and then `take_back`, or `play` and then `cancel`, leave a recording as it was. And a rename changes no macro's list of commands, at any depth of calls, unless some call already had the new name.
 
 ### Where the proofs stop
 - They're checked with Int or the demo's edits as the command type, and with the default `merge` or the demo's. The package never looks inside a command.
 - Whether your `merge` keeps the meaning of two commands, and whether your undo takes back a group and calls `take_back` and `forget_stop` when it should, is up to you. The demo's are only tested.
-- A recording's memory and the time that `take_back` and `take_up` take were only measured.
+- A recording's memory and the time that `take_back`, `take_up` and `rename` take were only measured.
 - The wording of positions, outcomes and problems is only tested, including how a long position is shortened. So are the defaults of `repeat`, `way` and `step_budget`.
 - A repetition until failure is taken to end after pass 2^56, counting from 0, since a position can't number another. No single run's budget gets there.
 
