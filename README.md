@@ -129,14 +129,15 @@ A call that's refused fails with a `Problem`, and changes nothing. NOTES.md has 
 - While you record, each command, prompt and change to a counter is added at the end, just as it was given. A command replaces the one before it exactly when `merge` joins the two, and then with `merge`'s answer.
 - Playing a macro while recording adds one call to the recording, and nothing is added while the run lasts. Canceling removes that call if the run has had no event, and otherwise leaves it.
 - `take_back` removes just the latest command or call that was given, and returns true. If there's none, or a run is playing, it returns false and changes nothing.
-- After any calls, a recording's steps are what was given and not removed in one of those two ways, with its calls as they've been renamed, merged in order from the start.
-- While a macro that has steps is being recorded again, `play` refuses exactly those macros from which a chain of calls leads to it, and that macro itself.
+- A recording always holds just what it was given, merged in order, less what `take_back` or canceling has removed. Its calls follow any renames.
+- While you record over a macro that has steps, `play` refuses that macro and exactly those that call it, at any depth. That's checked only at `play`, so a later edit or rename can still leave the saved macro calling itself.
 - `define`, `replace_steps`, `remove` and `stop_recording` store or remove exactly the steps that they should, and leave every other macro alone.
-- A rename leaves no macro with the old name, and none calling it. Apart from that name, every macro keeps just the steps that it had, and so does a recording. It's refused exactly for the three reasons above, in that order, and a rename to the macro's own name changes nothing.
-- No other call changes a macro, and none changes the macros of a run that has begun.
+- A rename leaves no macro with the old name, and none calling it. Apart from that name, every macro keeps just the steps that it had, and so does a recording.
+- `rename` is refused exactly for the three reasons above, in that order. Renaming a macro to its own name changes nothing.
+- Nothing else changes a macro. A run plays the macros as they were at `play` or `take_up`, whatever is edited during it.
 - `names` lists each macro once, in sorted order.
-- A counter changes only by `set_counter`, `add_to_counter` or a step of a run. Each changes just the counter that it names, to the exact value, and the two calls work during a run too.
-- A call that's refused changes nothing. It's refused only for a reason that `Problem` lists, and fails with that reason and the name or range that it was given.
+- A counter changes only by `set_counter`, `add_to_counter` or a step of a run. Each changes just the counter that it names, to the exact value, and the two methods work during a run too.
+- A method that's refused changes nothing. It's refused only for a reason that `Problem` lists, and fails with that reason and the name or range at fault.
 
 **Playing**
 - A run takes its macro's steps in order, follows each call, and makes as many passes as were asked for. It issues each command and each prompt's label just as they were stored, and `position()` is that step's.
@@ -145,25 +146,31 @@ A call that's refused fails with a `Problem`, and changes nothing. NOTES.md has 
 - After a cancellation, no command or prompt is issued and the run changes no counter.
 - At a prompt, nothing is issued and the position stays put until `resume` or `cancel`. An answer is the next command, unless you cancel first.
 - Undo markers come in pairs, with every command and prompt between them, and a run isn't over until its group is closed.
-- No call panics or runs forever, as long as your `merge` doesn't.
+- No method panics or runs forever, as long as your `merge` doesn't.
 
 **Taking up**
-- A closing marker leaves a stop just when and where it's described above, and `last_run_left_stop` says whether it did. Apart from that, only `forget_stop` and the opening marker of a run that's taken up change the stop's position, and both remove it.
-- A run that's taken up has just the steps ahead of it that its `way` leaves, with their passes' numbers and their callers, and has all of its budget. The list under Playing holds for it too.
-- `take_up` is refused exactly for the four reasons above, in that order. If it isn't, each macro in the stop's position has the same steps as when the run that stopped began.
+- A closing marker leaves a stop just when and where it's described above, and `last_run_left_stop` says whether it did.
+- A stop stays where it is until another replaces it, you call `forget_stop`, or a run that takes it up gives its opening marker.
+- A run that's taken up begins where its `way` says, with all of its budget. Passes keep their numbers, and the callers go on afterward. The list under Playing holds for it too.
+- `take_up` is refused exactly for the four reasons above, in that order. If it's accepted, each macro in the stop's position has the same steps as when the run that stopped began.
 
-The claims on playing compare each call with script.stet, which writes a run out in full. (`Script` and `Progress` are public only so that claims can name them.) In case that file is wrong, proved.stet also proves three laws about whole runs in which every command works and no prompt is answered:
+**Whole runs**
+
+The rules on playing and taking up are proved against script.stet, which writes a run out in full. (`Script` and `Progress` are public only so that claims can name them.) In case that file is wrong, proved.stet proves three more rules without it. These cover only the commands that are issued, in runs where every command works and no prompt is answered:
 - Record any commands with no merging, and play them n times with enough budget. The run finishes, and issues exactly those commands n times over.
-- For any macros, a run of n passes that finishes has issued exactly the commands of its calls and repeats, in order. One that stops early has issued the start of that list.
-- Cancel such a run at any points after its opening marker, and take it up `:again` any number of times with any budgets, editing no macro. The commands that were issued are always the start of that same list, and are all of it once there's neither a run nor a stop.
+- Play any macro n times. If the run finishes, it has issued exactly that macro's commands, with its calls and repeats written out, in order. If it stops early, it has issued the start of that list.
+- However often that run is canceled or runs out of steps, taking it up `:again` issues no command twice and skips none. Once there's neither a run nor a stop, all have been issued. That's so if no macro is edited, and the run isn't canceled before its first opening marker.
 
-It also proves that `record` and then `take_back`, or `play` and then `cancel`, leave a recording as it was. And a rename changes no macro's list of commands, at any depth of calls, unless some call already had the new name.
+proved.stet also proves that:
+- `record` and then `take_back`, or `play` and then `cancel`, leave a recording as it was.
+- After a rename, every macro stands for the same commands as before, with its calls written out, unless some call already had the new name.
 
 ### Where the proofs stop
-- They're checked with Int or the demo's edits as the command type, and with the default `merge` or the demo's. The package never looks inside a command.
+- They're checked with Int or the demo's edits as the command type, and with the default `merge` or the demo's, so not with yours. The package never looks inside a command.
+- They assume that memory and time don't run out, and only the step budget limits what a run uses. One `next` can spend the whole budget on calls and counter steps, with no chance to cancel. On a budget of 10 million, a macro that calls itself takes 1.4 GB.
 - Whether your `merge` keeps the meaning of two commands, and whether your undo takes back a group and calls `take_back` and `forget_stop` when it should, is up to you. The demo's are only tested.
-- A recording's memory and the time that `take_back`, `take_up` and `rename` take were only measured.
+- A recording's memory and the time that `take_back`, `take_up` and `rename` take were only measured. Taking back all of a long merged step is slow: 25 s for 20,000 letters.
 - The wording of positions, outcomes and problems is only tested, including how a long position is shortened. So are the defaults of `repeat`, `way` and `step_budget`.
-- A repetition until failure is taken to end after pass 2^56, counting from 0, since a position can't number another. No single run's budget gets there.
+- A repetition until failure ends after about 2^56 passes even if nothing fails, since a position can't number more. No single run's budget gets there.
 
 The tests also compare playback with a plain recursive interpreter, on generated macros with failures, cancellations, answers, and changes to counters and macros during the run, and with stops that are taken up in each way. They compare a recording with a plain list in the same way.
