@@ -1,9 +1,7 @@
 # Notes
 
 ## Open questions
-- **May a macro be renamed to the name that's being recorded?** The ticket doesn't say. Here that's a third refusal, since saving would replace the renamed macro, and if the recording had played it, would leave only a call to itself (rule 8). The other way is to refuse only when the recording leads to that macro, and otherwise let it be replaced.
-- **Does a recording follow its macro to the new name?** Here it keeps the name that it was started with, so renaming "tmp" while recording "tmp" again keeps both. The other way is for saving to replace the renamed macro.
-- **Should a stop follow a rename?** Here a rename is an edit like the others, so a run that stopped inside the renamed macro, or inside one that calls it, can't be taken up (rule 12). The other way is to rename the stop's places too, and take it up.
+None.
 
 ## What must always hold
 1. A macro does what I did, in the order that I did it, as many times as I asked.
@@ -52,6 +50,6 @@
 - `take_up` is refused during a run, then while recording, then if there's no stop, and then if a macro in the stop's position has been defined, edited, removed or saved over since that run was played or last taken up. That's so even if its steps are the same, or a skip would leave it at once. An edit that was refused doesn't count.
 - A repetition until failure ends after the last pass that a `Size` can number, as a counted one ends. It would take 2^56 passes and more than one run to get there.
 - A rename changes every call to the macro, including its own and those that repeat 0 times, and no counter, label or command. Names are compared exactly. A call that already had the new name now finds the macro.
-- `rename` is refused if there's no such macro, then if another has the new name, even an empty one, and then if the new name is being recorded. Renaming a macro to its own name always works, and isn't an edit.
-- A rename changes the calls in a recording that's under way too, but not the name that it will be saved under.
-- A rename counts as an edit of the old name, the new name and each macro with a call that it changed. A run that has begun and a stop go on showing the names that they had.
+- `rename` is refused if there's no such macro, then if another has the new name, even an empty one, and then if the new name is being recorded, whether or not the recording leads to that macro. Renaming a macro to its own name always works, and isn't an edit.
+- A rename changes the calls in a recording that's under way too, but not the name that it will be saved under. So renaming "tmp" while recording "tmp" again keeps both.
+- A rename counts as an edit of the old name, the new name and each macro with a call that it changed. A run that has begun and a stop go on showing the names that they had, so a run that stopped inside the renamed macro, or inside one that calls it, can't be taken up.
