@@ -1,5 +1,5 @@
 import macros { Macros, Step }
-import ./helpers { call, commands, drain, one_macro, play, type_in }
+import ./helpers { call, commands, drain, one_macro, play, prompt, take_up, type_in }
 
 // Tries to play a macro, and returns the wording of the refusal, if there is one.
 fn refusal(edit macros: Macros<Char>, name: Str) -> Text? {
@@ -70,6 +70,42 @@ test "calls are followed to any depth, and each macro only once" {
   _ = play(edit macros, "0")
   macros.define("20000", call("m", :until_failure))
   expect macros.play("0") fails :would_call_recording("m")
+}
+
+test "stopping an empty recording leaves a macro its steps, and isn't an edit" {
+  var macros = one_macro(commands("uv"))
+  _ = play(edit macros, "m", step_budget: 1)
+  macros.start_recording("m")
+  expect macros.play("m") fails :would_call_recording("m")
+  macros.stop_recording()
+  expect macros.recording is none and macros.steps_of("m") == commands("uv")
+
+  macros.start_recording("m")
+  type_in(edit macros, "w")
+  expect macros.take_back()
+  macros.stop_recording()
+  expect macros.steps_of("m") == commands("uv")
+  expect take_up(edit macros) == "[v] finished"
+}
+
+test "an empty recording is saved if there are no steps to lose" {
+  var macros = one_macro([])
+  _ = play(edit macros, "m", step_budget: 0)
+  for name in ["n", "m"] {
+    macros.start_recording(name)
+    macros.stop_recording()
+    expect macros.steps_of(name) == commands("")
+  }
+
+  expect macros.take_up() fails :edited_since_run("m")
+}
+
+test "a recording that's only a prompt isn't empty" {
+  var macros = one_macro(commands("uv"))
+  macros.start_recording("m")
+  macros.record_prompt("q")
+  macros.stop_recording()
+  expect macros.steps_of("m") == prompt("q")
 }
 
 type Name = m | a | b | c | gone
