@@ -87,6 +87,13 @@ pub type Macros<Command: Owned + Copy> {
     differ_only_in(@edited_during_run, run.script().library, @library)
   }
 
+  // Only an edit that's asked for by name can leave a macro with no steps, if it had some.
+  claim every pub method except [define, replace_steps, remove, rename] {
+    every name: Text {
+      if (old self).steps_of(name) is some([_, ..]) { @steps_of(name) is some([_, ..]) }
+    }
+  }
+
   // Each part of the state is changed only by the calls that are about it.
   claim every pub method except [define, replace_steps, remove, rename, stop_recording] {
     identical(@library, old @library)
