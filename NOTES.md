@@ -18,6 +18,7 @@ None.
 12. I'm never taken into the middle of a macro that has changed since its run began.
 13. A rename leaves no macro calling the old name.
 14. Apart from that name, a rename leaves every macro with just the steps that it had.
+15. Saving a recording never replaces a macro's steps with nothing.
 
 ## Other rules
 - A failure ends the nearest repetition that was asked to go until failure, with everything inside it, and the macro that called it goes on. If there's none, it ends the whole run, so a failure in "repeat 5 times" also stops that macro's caller.
@@ -32,7 +33,7 @@ None.
 - While a macro that has steps is being recorded again, `play` refuses it, and any macro that leads to it through calls, at any depth and whatever their repeats. "Already playing" and "no such macro" come first. It goes by the macros as they are at that `play`, so editing can still make a macro call itself, and so can recording one that's new or empty.
 - `take_back` can go back to the recording's start, and no further. It changes no counter, even one that a run which it takes back had changed.
 - A recording can't start during a run. It can be saved or discarded during one.
-- Saving a recording replaces any macro of that name, even if the recording is empty.
+- Saving a recording replaces any macro of that name. If the recording has no steps and that macro has some, stopping just discards the recording, which is neither a refusal nor an edit. A prompt or a change to a counter is a step.
 - A command is only merged with the command just before it, and only while recording. Steps that are given to `define` or `replace_steps` are kept as they are.
 - A run that's canceled before its first event has no events at all. One that's canceled after it has already ended keeps its outcome.
 - A command that's under way at a cancellation still needs its report. The run then counts as canceled, whatever the report says.

@@ -60,7 +60,7 @@ demo/main.stet is a small editor that also uses counters, prompts, cancellation 
 | Call | What it does |
 |-|-|
 | `Macros<Command>.new(merge)` | `merge` turns two neighboring commands into one, or returns none. That one then works or fails as a whole. Leave it out to merge nothing. |
-| `start_recording(name)`, `stop_recording()`, `discard_recording()` | Stopping saves the macro. Until then, `recording` has its name and steps. |
+| `start_recording(name)`, `stop_recording()`, `discard_recording()` | Stopping saves the macro. Until then, `recording` has its name and steps. If it has no steps and the macro of that name has some, stopping just discards it. |
 | `record(command)` | Notes a command that has just worked. It's ignored outside a recording and during a run, so you can pass every command. |
 | `take_back()` | Removes the latest command or call from the recording, as if it had never been given, and returns whether there was one. Of a merged step, only the last command goes. Prompts and changes to counters stay. It's ignored when `record` is. |
 | `record_prompt(label)` | Marks a place to pause for input. Don't record what's typed for it this time. |
@@ -132,6 +132,7 @@ A call that's refused fails with a `Problem`, and changes nothing. NOTES.md has 
 - A recording always holds just what it was given, merged in order, less what `take_back` or canceling has removed. Its calls follow any renames.
 - While you record over a macro that has steps, `play` refuses that macro and exactly those that call it, at any depth. That's checked only at `play`, so a later edit or rename can still leave the saved macro calling itself.
 - `define`, `replace_steps`, `remove` and `stop_recording` store or remove exactly the steps that they should, and leave every other macro alone.
+- Saving a recording never replaces a macro's steps with nothing. Stopping then only ends the recording, and doesn't count as an edit.
 - A rename leaves no macro with the old name, and none calling it. Apart from that name, every macro keeps just the steps that it had, and so does a recording.
 - `rename` is refused exactly for the three reasons above, in that order. Renaming a macro to its own name changes nothing.
 - Nothing else changes a macro. A run plays the macros as they were at `play` or `take_up`, whatever is edited during it.

@@ -205,6 +205,8 @@ pub fn Macros.names(self) -> List<Text> {
 
 pub fn Macros.steps_of(self, name: Str) -> [Step<Command>]? { (try @library.get(name))[..] }
 
+fn Macros.has_steps(self, name: Str) -> Bool { @steps_of(name) is some([_, ..]) }
+
 // Adds a macro, or replaces the one that has this name.
 pub fn Macros.define(edit self, name: Str, take new_steps: List<Step<Command>>) {
   claim identical(@steps_of(name), some(old new_steps[..]))
@@ -390,23 +392,31 @@ pub fn Macros.start_recording(edit self, name: Str) fails Problem {
   @recording = Recording { name, steps: [] }
 }
 
-// Ends the recording, and saves it under its name.
+// Ends the recording, and saves it under its name. An empty one is just discarded if that macro has
+// steps to lose.
 pub fn Macros.stop_recording(edit self) fails Problem {
   claim fails == (old @recording is none)
   claim if fails { fails :not_recording }
   claim @recording is none
-  claim if old @recording is some(done) { identical(@steps_of(done.name), some(done.steps[..])) }
   claim if fails { identical(self, old self) }
+  claim if old @recording is some(done) {
+    if done.steps.is_empty() and (old self).steps_of(done.name) is some([_, ..]) {
+      identical(self, Macros { ..old self, recording: none, history: @history })
+    } else {
+      identical(@steps_of(done.name), some(done.steps[..]))
+        and @has_noted_edit(done.name, since: old self)
+    }
+  }
+
   claim if old @recording is some(done) {
     every other: Text {
       other == done.name or identical(@steps_of(other), (old self).steps_of(other))
     }
   }
 
-  claim if old @recording is some(done) { @has_noted_edit(done.name, since: old self) }
-
   Recording { name, steps } = @recording.take() else fail :not_recording
   @history = History.new()
+  if steps.is_empty() and @has_steps(name) { return }
   @define(name, steps)
 }
 
@@ -540,7 +550,7 @@ pub fn Macros.play(
   if @is_playing() { fail :already_playing }
   if not @library.has(name) { fail :no_such_macro(name) }
   if @recording is some(recording)
-      and @steps_of(recording.name) is some([_, ..])
+      and @has_steps(recording.name)
       and leads_to(@library, name, recording.name) {
     fail :would_call_recording(recording.name)
   }

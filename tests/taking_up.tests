@@ -91,6 +91,7 @@ test "the refusal names the outermost macro that has changed, and saving over on
   macros.define("inner", commands("u"))
   expect macros.take_up() fails :edited_since_run("inner")
   macros.start_recording("m")
+  macros.record('u')
   macros.stop_recording()
   expect macros.take_up() fails :edited_since_run("m")
 }
