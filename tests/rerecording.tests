@@ -108,6 +108,54 @@ test "a recording that's only a prompt isn't empty" {
   expect macros.steps_of("m") == prompt("q")
 }
 
+fn save_refusal(edit macros: Macros<Char>) -> Text? {
+  macros.stop_recording() catch problem { return "{problem}" }
+  none
+}
+
+test "saving is refused if a rename has made the recording lead to its macro" {
+  var macros = one_macro(commands("uv"))
+  macros.define("tmp", call("m"))
+  macros.define("a", call("later"))
+  macros.start_recording("m")
+  _ = play(edit macros, "a")
+  macros.rename("tmp", "later")
+  expect save_refusal(edit macros) == `that would call "m", which is being recorded`
+  expect macros.steps_of("m") == commands("uv") and macros.recording?.steps == call("a")
+
+  expect macros.take_back()
+  type_in(edit macros, "w")
+  macros.stop_recording()
+  expect macros.steps_of("m") == commands("w")
+}
+
+test "saving goes by the macros as they are then, whatever the repeats" {
+  var macros = one_macro(commands("uv"))
+  macros.define("b", commands("w"))
+  macros.start_recording("m")
+  _ = play(edit macros, "b")
+  type_in(edit macros, "x")
+  macros.define("b", call("m", :times(0)))
+  expect save_refusal(edit macros) == `that would call "m", which is being recorded`
+  macros.define("b", commands("y"))
+  macros.stop_recording()
+  expect macros.steps_of("m") == call("b") + commands("x")
+
+  macros.define("c", call("n"))
+  macros.start_recording("n")
+  _ = play(edit macros, "c")
+  macros.stop_recording()
+  expect macros.steps_of("n") == call("c")
+}
+
+test "saving is refused if a macro that the recording played while it was empty now has steps" {
+  var macros = one_macro([])
+  macros.start_recording("m")
+  _ = play(edit macros, "m")
+  macros.define("m", commands("u"))
+  expect macros.stop_recording() fails :would_call_recording("m")
+}
+
 type Name = m | a | b | c | gone
 type Few = Int where 0 <= it <= 2
 type Calls = List<(Name, Few)> where it.size <= 2
