@@ -1,7 +1,7 @@
 // Which macros lead to which, through their calls.
 part proofs/calls
 
-import ./steps { Library }
+import ./steps { Library, Step }
 
 // Whether `start` is `goal`, or calls it at any depth. A call counts whatever its repeat.
 pub fn leads_to<Command: Owned>(library: Library<Command>, start: Str, goal: Str) -> Bool {
@@ -33,6 +33,17 @@ fn called_by<Command: Owned>(library: Library<Command>, caller: Str) -> List<Tex
 
   steps = library.get(caller) else return []
   steps.filter_map(step => if step is :call(called, _) { called } else { none })
+}
+
+// Whether any of these steps is a call to `goal`, or to a macro that has a chain of calls to it.
+pub spec fn has_chain_from<Command: Owned>(
+  library: Library<Command>,
+  steps: [Step<Command>],
+  goal: Str,
+) -> Bool {
+  any step in steps {
+    step is :call(called, _) and has_chain(library, called, goal)
+  }
 }
 
 // Whether some chain of calls goes from `start` to `goal`. It may be just that one name.

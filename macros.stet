@@ -6,7 +6,7 @@ pub module
 must not panic
 must terminate
 
-import ./calls { calls, has_chain, leads_to }
+import ./calls { calls, has_chain, has_chain_from, leads_to }
 import ./counters { Counters }
 import ./history { History }
 import ./outcome
@@ -91,6 +91,17 @@ pub type Macros<Command: Owned + Copy> {
   claim every pub method except [define, replace_steps, remove, rename] {
     every name: Text {
       if (old self).steps_of(name) is some([_, ..]) { @steps_of(name) is some([_, ..]) }
+    }
+  }
+
+  // And only such an edit can replace a macro's steps with steps that lead back to it.
+  claim every pub method except [define, replace_steps, remove, rename] {
+    every name: Text {
+      if (old self).steps_of(name) is some(before)
+          and not before.is_empty()
+          and @steps_of(name) is some(after) {
+        identical(after, before) or not has_chain_from(@library, after, name)
+      }
     }
   }
 
