@@ -18,7 +18,7 @@ None.
 12. I'm never taken into the middle of a macro that has changed since its run began.
 13. A rename leaves no macro calling the old name.
 14. Apart from that name, a rename leaves every macro with just the steps that it had.
-15. Saving a recording never replaces a macro's steps with nothing.
+15. Saving a recording never replaces a macro's steps with nothing, or with steps that lead back to it.
 
 ## Other rules
 - A failure ends the nearest repetition that was asked to go until failure, with everything inside it, and the macro that called it goes on. If there's none, it ends the whole run, so a failure in "repeat 5 times" also stops that macro's caller.
@@ -30,7 +30,8 @@ None.
 - A call finds its macro by name when it's reached. If there's none, the run stops there, even inside a repetition until failure, where a misspelled name would otherwise look like success. Running out of steps stops the run in the same way.
 - A macro that's played while recording is stored as a call at `play`. Once the run has opened its undo group, the call stays, however the run ends. A person who doesn't want it undoes it.
 - Canceling a run before its first event removes its call, so that the next command can merge with the one before. A macro that was saved in between keeps the call.
-- While a macro that has steps is being recorded again, `play` refuses it, and any macro that leads to it through calls, at any depth and whatever their repeats. "Already playing" and "no such macro" come first. It goes by the macros as they are at that `play`, so editing can still make a macro call itself, and so can recording one that's new or empty.
+- While a macro that has steps is being recorded again, `play` refuses it, and any macro that leads to it through calls, at any depth and whatever their repeats. "Already playing" and "no such macro" come first. It goes by the macros as they are at that `play`.
+- Saving over a macro that has steps is refused in the same words if any call in the recording leads to it, going by the macros as they are at saving. The recording goes on. Editing can still make a macro call itself, and so can recording one that's new or empty.
 - `take_back` can go back to the recording's start, and no further. It changes no counter, even one that a run which it takes back had changed.
 - A recording can't start during a run. It can be saved or discarded during one.
 - Saving a recording replaces any macro of that name. If the recording has no steps and that macro has some, stopping just discards the recording, which is neither a refusal nor an edit. A prompt or a change to a counter is a step.

@@ -60,7 +60,7 @@ demo/main.stet is a small editor that also uses counters, prompts, cancellation 
 | Call | What it does |
 |-|-|
 | `Macros<Command>.new(merge)` | `merge` turns two neighboring commands into one, or returns none. That one then works or fails as a whole. Leave it out to merge nothing. |
-| `start_recording(name)`, `stop_recording()`, `discard_recording()` | Stopping saves the macro. Until then, `recording` has its name and steps. If it has no steps and the macro of that name has some, stopping just discards it. |
+| `start_recording(name)`, `stop_recording()`, `discard_recording()` | Stopping saves the macro. Until then, `recording` has its name and steps. |
 | `record(command)` | Notes a command that has just worked. It's ignored outside a recording and during a run, so you can pass every command. |
 | `take_back()` | Removes the latest command or call from the recording, as if it had never been given, and returns whether there was one. Of a merged step, only the last command goes. Prompts and changes to counters stay. It's ignored when `record` is. |
 | `record_prompt(label)` | Marks a place to pause for input. Don't record what's typed for it this time. |
@@ -73,6 +73,8 @@ demo/main.stet is a small editor that also uses counters, prompts, cancellation 
 A `Step` is `:command(command)`, `:call(name, repeat)`, `:prompt(label)`, `:set_counter(name, value)` or `:add_to_counter(name, amount)`. Steps are plain data, which you can show in an editor or save in your own format.
 
 `play` and the calls that change a counter record themselves. So if a key of yours makes one of those calls, don't also pass that key to `record`.
+
+**Saving over a macro that has steps** has two safeguards. If the recording has no steps, `stop_recording` just discards it. If any call in it leads to that macro, at any depth and whatever the repeats, it's refused with `:would_call_recording(name)`. That can follow an edit or a rename since the call was played. The recording then goes on, so the person can mend or discard it.
 
 **Call `take_back` once each time that the person undoes** a command that you passed to `record`, or a whole run. If one undo takes back several such commands, call it once for each. Don't call it if there was nothing to undo, or for something that isn't recorded as a command, such as what was typed for `record_prompt`, since it would remove the command before that.
 
@@ -130,9 +132,9 @@ A call that's refused fails with a `Problem`, and changes nothing. NOTES.md has 
 - Playing a macro while recording adds one call to the recording, and nothing is added while the run lasts. Canceling removes that call if the run has had no event, and otherwise leaves it.
 - `take_back` removes just the latest command or call that was given, and returns true. If there's none, or a run is playing, it returns false and changes nothing.
 - A recording always holds just what it was given, merged in order, less what `take_back` or canceling has removed. Its calls follow any renames.
-- While you record over a macro that has steps, `play` refuses that macro and exactly those that call it, at any depth. That's checked only at `play`, so a later edit or rename can still leave the saved macro calling itself.
+- While you record over a macro that has steps, `play` refuses that macro and exactly those that call it, at any depth. `stop_recording` is refused exactly when a call in the recording leads to it, as the macros are then.
 - `define`, `replace_steps`, `remove` and `stop_recording` store or remove exactly the steps that they should, and leave every other macro alone.
-- Saving a recording never replaces a macro's steps with nothing. Stopping then only ends the recording, and doesn't count as an edit.
+- Saving a recording never replaces a macro's steps with nothing, or with steps that lead back to it. Stopping an empty recording of a macro that has steps only ends the recording, and isn't an edit.
 - A rename leaves no macro with the old name, and none calling it. Apart from that name, every macro keeps just the steps that it had, and so does a recording.
 - `rename` is refused exactly for the three reasons above, in that order. Renaming a macro to its own name changes nothing.
 - Nothing else changes a macro. A run plays the macros as they were at `play` or `take_up`, whatever is edited during it.

@@ -3,35 +3,47 @@ part proofs/calls
 
 import ./steps { Library, Step }
 
-// Whether `start` is `goal`, or calls it at any depth. A call counts whatever its repeat.
-pub fn leads_to<Command: Owned>(library: Library<Command>, start: Str, goal: Str) -> Bool {
-  claim result == has_chain(library, start, goal)
+// Whether any of these steps calls `goal`, at any depth. A call counts whatever its repeat.
+pub fn leads_to<Command: Owned>(
+  library: Library<Command>,
+  steps: [Step<Command>],
+  goal: Str,
+) -> Bool {
+  claim result == has_chain_from(library, steps, goal)
 
   // Each macro is searched once, so that a cycle of calls ends.
-  var searched = Set<Text>(), waiting: List<Text> = [start]
-  prove Chain { names: waiting }.goes(library, start, start)
+  var searched = Set<Text>(), waiting = called_in(steps)
+  spec starts = waiting
+  prove every start in starts { has_chain(library, start, start) } by {
+    prove Chain { names: [start] }.goes(library, start, start)
+  }
+
   while waiting.pop() is some(name) {
     decreases (library.keys().count(each => not searched.has(each)), waiting.size)
-    invariant every each in waiting { has_chain(library, start, each) }
-    invariant not searched.has(goal) and (searched.has(start) or waiting.has(start))
+    invariant every each in waiting { has_chain_from(library, steps, each) }
+    invariant not searched.has(goal)
+    invariant every start in starts { searched.has(start) or waiting.has(start) }
     invariant only_call_among(library, searched, waiting)
 
     if name == goal { return true }
     if searched.has(name) { continue }
     searched.add(name)
-    proof chain_grows(library, start, name)
-    waiting.append(called_by(library, name))
+    proof chain_from_grows(library, steps, name)
+    if library.get(name) is some(inner) { waiting.append(called_in(inner)) }
   }
 
-  proof no_chain_leaves(library, searched, start, goal)
+  prove every start in starts { not has_chain(library, start, goal) } by {
+    no_chain_leaves(library, searched, start, goal)
+  }
+
   false
 }
 
-fn called_by<Command: Owned>(library: Library<Command>, caller: Str) -> List<Text> {
-  claim every called: Text { result.has(called) == calls(library, caller, called) }
-  claim library.has(caller) or result.is_empty()
+fn called_in<Command: Owned>(steps: [Step<Command>]) -> List<Text> {
+  claim every called: Text {
+    result.has(called) == any step in steps { step is :call(name, _) and name == called }
+  }
 
-  steps = library.get(caller) else return []
   steps.filter_map(step => if step is :call(called, _) { called } else { none })
 }
 

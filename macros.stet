@@ -6,7 +6,7 @@ pub module
 must not panic
 must terminate
 
-import ./calls { calls, has_chain, has_chain_from, leads_to }
+import ./calls { calls, has_chain, has_chain_from, leads_to, own_steps_add_no_chain }
 import ./counters { Counters }
 import ./history { History }
 import ./outcome
@@ -403,14 +403,21 @@ pub fn Macros.start_recording(edit self, name: Str) fails Problem {
   @recording = Recording { name, steps: [] }
 }
 
-// Ends the recording, and saves it under its name. An empty one is just discarded if that macro has
-// steps to lose.
+// Ends the recording, and saves it under its name. If that macro has steps to lose, an empty
+// recording is just discarded, and one that leads to it is refused and goes on.
 pub fn Macros.stop_recording(edit self) fails Problem {
-  claim fails == (old @recording is none)
-  claim if fails { fails :not_recording }
-  claim @recording is none
+  claim match old @recording {
+    none => fails :not_recording
+    some(done) => if (old self).steps_of(done.name) is some([_, ..])
+        and has_chain_from(old @library, done.steps, done.name) {
+      fails :would_call_recording(called) and called == done.name
+    } else {
+      succeeds and @recording is none
+    }
+  }
+
   claim if fails { identical(self, old self) }
-  claim if old @recording is some(done) {
+  claim if succeeds and old @recording is some(done) {
     if done.steps.is_empty() and (old self).steps_of(done.name) is some([_, ..]) {
       identical(self, Macros { ..old self, recording: none, history: @history })
     } else {
@@ -425,10 +432,23 @@ pub fn Macros.stop_recording(edit self) fails Problem {
     }
   }
 
+  // An edit or a rename may have changed where its calls lead since they were played.
+  if @recording is some(recording) { @check_calls(recording.steps) }
+
   Recording { name, steps } = @recording.take() else fail :not_recording
   @history = History.new()
   if steps.is_empty() and @has_steps(name) { return }
   @define(name, steps)
+  proof own_steps_add_no_chain(old @library, @library, name)
+}
+
+// Refuses steps that lead to the macro that's being recorded, if it has steps to lose.
+fn Macros.check_calls(self, steps: [Step<Command>]) fails Problem {
+  if @recording is some(recording)
+      and @has_steps(recording.name)
+      and leads_to(@library, steps, recording.name) {
+    fail :would_call_recording(recording.name)
+  }
 }
 
 // Ends the recording, if there is one, without saving it.
@@ -560,12 +580,7 @@ pub fn Macros.play(
 
   if @is_playing() { fail :already_playing }
   if not @library.has(name) { fail :no_such_macro(name) }
-  if @recording is some(recording)
-      and @has_steps(recording.name)
-      and leads_to(@library, name, recording.name) {
-    fail :would_call_recording(recording.name)
-  }
-
+  @check_calls([:call(name, repeat)])
   @record_step(:call(name, repeat))
   @run = Playback.new(@library, name, repeat, step_budget)
   @edited_during_run = Set()

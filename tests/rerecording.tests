@@ -156,6 +156,21 @@ test "saving is refused if a macro that the recording played while it was empty 
   expect macros.stop_recording() fails :would_call_recording("m")
 }
 
+// This would run out of time if each of the recording's calls had a search of its own.
+test "saving follows all of a recording's calls in one search" {
+  var macros = one_macro(commands("u"))
+  macros.define("first", [])
+  macros.define("last", [])
+  macros.start_recording("m")
+  for _ in 0..20_000 { _ = play(edit macros, "first") }
+  _ = play(edit macros, "last")
+  macros.define("first", List.filled_by(20_000, number => Step<Char>.call("{number}", :times(1))))
+  macros.define("last", call("m"))
+  expect macros.stop_recording() fails :would_call_recording("m")
+  macros.define("last", [])
+  expect macros.stop_recording() succeeds
+}
+
 type Name = m | a | b | c | gone
 type Few = Int where 0 <= it <= 2
 type Calls = List<(Name, Few)> where it.size <= 2
