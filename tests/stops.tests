@@ -1,5 +1,7 @@
-import macros { Repeat }
-import ./helpers { call, cancel_during, commands, drain, one_macro, play, prompt, stop_text }
+import macros { Macros, Repeat, position_text }
+import ./helpers {
+  call, cancel_during, commands, drain, one_macro, play, prompt, stop_text, take_up,
+}
 
 fn stop_after(letters: Str, repeat: Repeat, step_budget: Size) -> Text {
   var macros = one_macro(commands(letters))
@@ -87,4 +89,42 @@ test "a run that's canceled during its last command, which then works, leaves an
   macros.play("k")
   expect cancel_during(edit macros, 0, succeeded: true) == `] canceled at "k" step 1`
   expect stop_text(macros) == `"m" step 2`
+}
+
+test "after a cancellation, the outcome names the place that a take-up goes on from" {
+  (succeeded, place, rest) =
+    each((true, "step 1 (pass 2 of 3)", "uvwuvw"), (false, "step 3 (pass 1 of 3)", "wuvwuvw"))
+
+  var macros = one_macro(commands("uvw"))
+  macros.play("m", :times(3))
+  expect cancel_during(edit macros, 2, succeeded) == "] canceled at \"m\" {place}"
+  expect stop_text(macros) == "\"m\" {place}"
+  expect take_up(edit macros) == "[{rest}] finished"
+}
+
+test "that outcome may name a caller's next step, and names the run's last command if none is left" {
+  var macros = Macros<Char>.new()
+  macros.define("b", commands("uv"))
+  macros.define("a", call("b", :times(2)) + commands("wx"))
+  macros.play("a")
+  expect cancel_during(edit macros, 3, succeeded: true) == `] canceled at "a" step 2`
+  expect stop_text(macros) == `"a" step 2`
+
+  macros.take_up(:skip_step)
+  expect macros.next() == :begin_undo_group and macros.next() == :command('x')
+  macros.cancel()
+  macros.report(succeeded: true)
+  expect drain(edit macros) == `] canceled at "a" step 3` and stop_text(macros) == "no stop"
+}
+
+test "the position moves on at the report, unless that was the run's last command" {
+  (times, later) = each((2, `"m" step 1 (pass 2 of 2)`), (1, `"m" step 1`))
+  var macros = one_macro(commands("u"))
+  macros.play("m", :times(times))
+  expect macros.next() == :begin_undo_group and macros.next() == :command('u')
+  under_way = copy macros.position()
+  macros.cancel()
+  expect macros.position() == under_way
+  macros.report(succeeded: true)
+  expect position_text(macros.position()) == later
 }
