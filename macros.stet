@@ -722,6 +722,11 @@ pub fn Macros.next(edit self) -> Event<Command>? fails Problem {
     identical(@stop, old @stop)
   }
 
+  // The person is told of just the place that they'd go on from, or skip.
+  claim if succeeds and result is some(:end_undo_group(outcome)) and @last_run_left_stop {
+    @stop_position() == outcome.position
+  }
+
   claim (succeeds and result is some(:end_undo_group(_)))
     or @last_run_left_stop == old @last_run_left_stop
   claim if succeeds { not @is_step_done() }
