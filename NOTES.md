@@ -19,6 +19,7 @@ None.
 13. A rename leaves no macro calling the old name.
 14. Apart from that name, a rename leaves every macro with just the steps that it had.
 15. Saving a recording never replaces a macro's steps with nothing, or with steps that lead back to it.
+16. When a run leaves a stop, its outcome names just that place.
 
 ## Other rules
 - A failure ends the nearest repetition that was asked to go until failure, with everything inside it, and the macro that called it goes on. If there's none, it ends the whole run, so a failure in "repeat 5 times" also stops that macro's caller.
@@ -46,7 +47,7 @@ None.
 - In words, a position of up to five places is shown in full, outermost first. A longer one shows its two outermost and two innermost places, and how many are between them.
 - A run that ends in any way but "finished" leaves a stop at its closing marker, in place of any earlier one. That includes one that "repeated until a failure". A run that's played and leaves no stop keeps the earlier one.
 - A run that's canceled during its last command, which then works, leaves an earlier stop alone.
-- The stop is at the outcome's position, unless a command was under way at a cancellation and then worked. Then it's at the next step, and if there's none, the run leaves no stop. A prompt's answer counts as such a command once it's been issued. Before that it's dropped, and the prompt asks afresh.
+- If a command was under way at a cancellation and then works, the position moves to the next step at its report, and the outcome and the stop are there. If it fails, they're at that command. If it works and was the run's last, the position and the outcome still name it, and the run leaves no stop. A prompt's answer counts as such a command once it's been issued. Before that it's dropped, and the prompt asks afresh.
 - A run that's taken up keeps its passes' numbers and its callers, and has its own undo group and budget. What's skipped costs nothing, and neither do the calls that it's already inside.
 - Taking up uses up the stop at the opening marker, so canceling before that leaves the stop as it was. Forgetting the stop doesn't affect a run that has been played or taken up.
 - `take_up` is refused during a run, then while recording, then if there's no stop, and then if a macro in the stop's position has been defined, edited, removed or saved over since that run was played or last taken up. That's so even if its steps are the same, or a skip would leave it at once. An edit that was refused doesn't count.

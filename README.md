@@ -103,7 +103,7 @@ A run's first event is `:begin_undo_group`, and its last is `:end_undo_group(out
 **The step budget** is 100,000 unless you pass another. Every step that's taken counts, at any depth and in every pass, including a call. Calls are never held on the native stack, so a macro may call itself as deeply as the budget allows.
 
 ## Taking up a run
-A run that ends in any way but `:finished` leaves a *stop* at its closing marker, in place of any earlier one. The stop is at the outcome's position. But if a command was under way at a cancellation and then worked, it's at the next step, and if there's none, that run leaves no stop. A played run that leaves none keeps the earlier one, so a person can mend their work with another macro.
+A run that ends in any way but `:finished` leaves a *stop* at its closing marker, in place of any earlier one. The stop is always at the outcome's position. If a command was under way at a cancellation and then worked, that's the next step, and so is `position()` from the report on. If there's no next step, the outcome names that command, and the run leaves no stop. A played run that leaves none keeps the earlier one, so a person can mend their work with another macro.
 
 | Call | What it does |
 |-|-|
@@ -152,7 +152,7 @@ A call that's refused fails with a `Problem`, and changes nothing. NOTES.md has 
 - No method panics or runs forever, as long as your `merge` doesn't.
 
 **Taking up**
-- A closing marker leaves a stop just when and where it's described above, and `last_run_left_stop` says whether it did.
+- A closing marker leaves a stop just when and where it's described above, and `last_run_left_stop` says whether it did. If it did, the outcome names just that place.
 - A stop stays where it is until another replaces it, you call `forget_stop`, or a run that takes it up gives its opening marker.
 - A run that's taken up begins where its `way` says, with all of its budget. Passes keep their numbers, and the callers go on afterward. The list under Playing holds for it too.
 - `take_up` is refused exactly for the four reasons above, in that order. If it's accepted, each macro in the stop's position has the same steps as when the run that stopped began.

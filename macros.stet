@@ -144,7 +144,7 @@ pub type Macros<Command: Owned + Copy> {
     take_up,
   ] { identical(@edited_during_run, old @edited_during_run) }
 
-  claim every pub method except [next, report] { @is_step_done() == (old self).is_step_done() }
+  claim every pub method except [next, report] { @is_all_done() == (old self).is_all_done() }
   claim every pub method { identical(@merge, old @merge) }
   claim every pub method except [
     start_recording,
@@ -709,10 +709,10 @@ pub fn Macros.next(edit self) -> Event<Command>? fails Problem {
       and outcome.position == (old self).position()
   }
 
-  // A run that didn't finish leaves a stop, which is past its last step only if that was done.
+  // A run leaves a stop, unless it has nothing left to do.
   claim if succeeds and result is some(:end_undo_group(outcome)) {
-    if (old self).is_step_done() {
-      @has_left((old self).script().after(outcome.position), since: old self)
+    if (old self).is_all_done() {
+      (old self).script().after(outcome.position).is_empty() and @has_left([], since: old self)
     } else {
       @has_left((old self).script().starting_at(outcome.position), since: old self)
     }
@@ -729,7 +729,7 @@ pub fn Macros.next(edit self) -> Event<Command>? fails Problem {
 
   claim (succeeds and result is some(:end_undo_group(_)))
     or @last_run_left_stop == old @last_run_left_stop
-  claim if succeeds { not @is_step_done() }
+  claim if succeeds { not @is_all_done() }
 
   edit run = try @run
   event = run.next(edit @counters)
@@ -787,12 +787,18 @@ pub fn Macros.report(edit self, succeeded: Bool) fails Problem {
     }
   }
 
-  // A report doesn't undo a cancellation.
-  claim if succeeds and (old self).ending() is some(ending) { @stops_as(ending, before) }
+  // A report doesn't undo a cancellation, but a success still moves on to the next step, if any.
+  spec rest = (old self).script().after(before)
+  claim if succeeds and (old self).ending() is some(ending) {
+    if succeeded and not rest.is_empty() {
+      @stops_as(ending, rest[0]) and @ahead() == rest
+    } else {
+      @stops_as(ending, before)
+    }
+  }
 
-  // It only says whether the stop will be past that step.
   claim if succeeds {
-    @is_step_done() == (succeeded and (old self).ending() is not none)
+    @is_all_done() == (succeeded and (old self).ending() is not none and rest.is_empty())
   }
 
   edit run = @run else fail :no_report_due
@@ -845,8 +851,9 @@ pub fn Macros.cancel(edit self) {
   }
 }
 
-// The step that's being carried out, or else the one that comes next. Once a run has stopped early,
-// it's where that happened, until the closing marker is taken. Otherwise it's empty.
+// The step that's being carried out, or else the one that comes next. Once a run has stopped early
+// and no report is due, it's the outcome's position, until the closing marker is taken. Otherwise
+// it's empty.
 pub fn Macros.position(self) -> [Place] {
   if @run is some(run) { run.position } else { [] }
 }
@@ -996,8 +1003,8 @@ pub spec fn Macros.is_new_run(self, step_budget: Size) -> Bool {
 
 pub spec fn Macros.is_taken_up(self) -> Bool { @run is some(run) and run.is_taken_up }
 
-// Whether the run was canceled during a command that has since worked.
-pub spec fn Macros.is_step_done(self) -> Bool { @run is some(run) and run.is_step_done }
+// Whether the run was canceled during its last command, which has since worked.
+pub spec fn Macros.is_all_done(self) -> Bool { @run is some(run) and run.is_all_done }
 
 pub spec fn Macros.is_edited_since_stopped_run(self, name: Str) -> Bool {
   @stop is some(stop) and stop.edited.has(name)

@@ -33,8 +33,8 @@ pub type Playback<Command: Owned + Copy> {
   pub readonly step_budget: Size,
   steps_taken: Size = 0,
   pub readonly is_taken_up: Bool = false,
-  // The run was canceled during a command that then worked, so its stop is past that step.
-  pub readonly is_step_done: Bool = false,
+  // The run was canceled during its last command, which then worked, so it leaves no stop.
+  pub readonly is_all_done: Bool = false,
 }
   claim @steps_taken <= @step_budget
   claim every place in @position { @library.has(place.macro_name) }
@@ -46,7 +46,9 @@ pub type Playback<Command: Owned + Copy> {
     else => not @position.is_empty()
   }
 
-  claim if @is_step_done { @phase is :closing(:canceled) }
+  claim if @is_all_done {
+    @phase is :closing(:canceled) and @script().after(@position).is_empty()
+  }
 
   // A run only waits for the caller at a command or a prompt.
   claim if @phase is :paused | :answered(_) | :awaiting_report {
@@ -124,7 +126,7 @@ pub fn Playback.next(edit self, edit counters: Counters) -> Event<Command>? fail
       :awaiting_report | :canceling => fail :report_due
       :closing(ending) => {
         outcome = Outcome { ending, position: @position }
-        if replace(edit @is_step_done, false) { @advance() }
+        if replace(edit @is_all_done, false) { @position.clear() }
         @phase = :over
         return :end_undo_group(outcome)
       }
@@ -220,11 +222,22 @@ fn Playback.call(edit self, name: Str, repeat: Repeat) {
 pub fn Playback.report(edit self, succeeded: Bool) fails Problem {
   match @phase {
     :awaiting_report => if succeeded { @advance() } else { @end_repetition() }
-    :canceling => {
-      @phase = :closing(:canceled)
-      @is_step_done = succeeded
-    }
+    :canceling => if succeeded { @cancel_after_step() } else { @phase = :closing(:canceled) }
     else => fail :no_report_due
+  }
+}
+
+// Ends the run at the next step, as if it had been canceled a moment later. If there's none, it
+// stays at this one, for the outcome to name.
+fn Playback.cancel_after_step(edit self) {
+  proved require @phase is :canceling
+
+  done = copy @position
+  @advance()
+  @phase = :closing(:canceled)
+  if @position.is_empty() {
+    @position = done
+    @is_all_done = true
   }
 }
 
@@ -277,7 +290,7 @@ fn Playback.skip_pass(edit self) {
 
 // Moves on from the current step, which is done, and leaves each macro that has nothing left.
 fn Playback.advance(edit self) {
-  proved require not @position.is_empty() and not @is_step_done
+  proved require not @position.is_empty() and not @is_all_done
 
   claim @ahead() == (old self).script().after(old @position)
   claim if @position.is_empty() { @phase is :closing(:finished) } else { @phase is :ready }

@@ -18,8 +18,9 @@ test "a command that's under way stays in the undo group, and its report restart
   expect macros.next() == :begin_undo_group and macros.next() == :command('a')
   macros.cancel()
   expect macros.next() fails :report_due
-  macros.report(succeeded: each(true, false))
-  expect drain(edit macros) == `] canceled at "m" step 1 > "inner" step 1 (pass 1)`
+  (succeeded, step) = each((true, 2), (false, 1))
+  macros.report(succeeded)
+  expect drain(edit macros) == "] canceled at \"m\" step 1 > \"inner\" step {step} (pass 1)"
 }
 
 test "a run that's canceled before it begins has no events" {

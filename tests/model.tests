@@ -126,6 +126,9 @@ fn Model.get_past(edit self, line: Line?, position: [Place]) fails Leaving {
 }
 
 fn Model.take_up(edit self, position: [Place]) -> Way fails Leaving {
+  // The outcome names the stop, even if the run has got past a step to come to it.
+  some(:end(outcome, counters)) = @seen.pop() else panic("a run that has stopped has ended")
+  @seen.push(:end(Outcome { ending: outcome.ending, position }, counters))
   @seen.push(:stop(position))
   TakeUp { way, budget } = @take_ups.pop() else fail :given_up
   for place in position {

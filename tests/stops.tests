@@ -34,10 +34,10 @@ fn canceled_during(earlier: Size, succeeded: Bool, times: Size) -> Text {
 }
 
 test canceled_during {
-  0, true, 1  => `] canceled at "m" step 1, "m" step 2`
+  0, true, 1  => `] canceled at "m" step 2, "m" step 2`
   0, false, 1 => `] canceled at "m" step 1, "m" step 1`
   1, true, 1  => `] canceled at "m" step 2, no stop`
-  1, true, 2  => `] canceled at "m" step 2 (pass 1 of 2), "m" step 1 (pass 2 of 2)`
+  1, true, 2  => `] canceled at "m" step 1 (pass 2 of 2), "m" step 1 (pass 2 of 2)`
 }
 
 test "a prompt's answer moves the stop on only once it has been issued and has worked" {
@@ -48,8 +48,8 @@ test "a prompt's answer moves the stop on only once it has been issued and has w
   if is_issued { _ = macros.next() }
   macros.cancel()
   if is_issued { macros.report(succeeded: true) }
-  expect drain(edit macros) == `] canceled at "m" step 1`
-  expect stop_text(macros) == if is_issued { `"m" step 2` } else { `"m" step 1` }
+  place = if is_issued { `"m" step 2` } else { `"m" step 1` }
+  expect drain(edit macros) == "] canceled at {place}" and stop_text(macros) == place
 }
 
 test "a stop replaces the earlier one at its closing marker, and can be forgotten" {
