@@ -94,6 +94,18 @@ test "a long recording can be taken back to its start" {
   expect count == 150_000 and recorded(macros).is_empty()
 }
 
+// Does what README.md asks of a caller whose one undo takes back this many commands or calls.
+fn undo(edit macros: Macros<Command>, count: Size) {
+  for _ in 0..count { _ = macros.take_back() }
+}
+
+// This would run out of time if the rest of the step were merged again for each letter.
+test "one undo takes back a long paste" {
+  var macros = recording_of(List.filled(100_000, "a"))
+  undo(edit macros, 99_999)
+  expect recorded(macros) == [typed("a")]
+}
+
 type Letter = a | b | c
 type Few = Int where 0 <= it <= 3
 
