@@ -106,6 +106,36 @@ test "one undo takes back a long paste" {
   expect recorded(macros) == [typed("a")]
 }
 
+fn give(edit macros: Macros<Command>, steps: [Step<Command>]) {
+  for step in steps {
+    match step {
+      :command(command) => macros.record(command)
+      :call(name, repeat) => {
+        macros.play(name, repeat)
+        while macros.next() is not none {}
+      }
+      :prompt(label) => macros.record_prompt(label)
+      :set_counter(name, value) => macros.set_counter(name, value)
+      :add_to_counter(name, amount) => macros.add_to_counter(name, amount)
+    }
+  }
+}
+
+test "one undo of any size is quick, whatever was recorded and whatever stays" {
+  work = each(typed("a"), :command(:u), :call("m", :times(0)))
+  staying: List<Step<Command>> = each([], [:add_to_counter("n", 1)], [:prompt("q")])
+  kept = each(0, 50_000, 99_999)
+
+  var macros = recording_of([]), wanted = recording_of([])
+  for done in 0..100_000 {
+    give(edit macros, [work] + staying)
+    give(edit wanted, if done < kept { [work] + staying } else { staying })
+  }
+
+  undo(edit macros, 100_000 - kept)
+  expect recorded(macros) == recorded(wanted)
+}
+
 type Letter = a | b | c
 type Few = Int where 0 <= it <= 3
 
