@@ -20,6 +20,7 @@ None.
 14. Apart from that name, a rename leaves every macro with just the steps that it had.
 15. Saving a recording never replaces a macro's steps with nothing, or with steps that lead back to it.
 16. When a run leaves a stop, its outcome names just that place.
+17. Taking back several at once leaves just what taking them back one by one would.
 
 ## Other rules
 - A failure ends the nearest repetition that was asked to go until failure, with everything inside it, and the macro that called it goes on. If there's none, it ends the whole run, so a failure in "repeat 5 times" also stops that macro's caller.

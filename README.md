@@ -63,6 +63,7 @@ demo/main.stet is a small editor that also uses counters, prompts, cancellation 
 | `start_recording(name)`, `stop_recording()`, `discard_recording()` | Stopping saves the macro. Until then, `recording` has its name and steps. |
 | `record(command)` | Notes a command that has just worked. It's ignored outside a recording and during a run, so you can pass every command. |
 | `take_back()` | Removes the latest command or call from the recording, as if it had never been given, and returns whether there was one. Of a merged step, only the last command goes. Prompts and changes to counters stay. It's ignored when `record` is. |
+| `take_back_several(count)` | Does what `count` calls of `take_back` would, and returns how many commands and calls went, which may be fewer. |
 | `record_prompt(label)` | Marks a place to pause for input. Don't record what's typed for it this time. |
 | `set_counter(name, value)`, `add_to_counter(name, amount)` | Changes a counter now, and records that as a step. |
 | `counter(name)` | Reads a counter. Have one of your commands call it, to type a running number. |
@@ -76,11 +77,11 @@ A `Step` is `:command(command)`, `:call(name, repeat)`, `:prompt(label)`, `:set_
 
 **Saving over a macro that has steps** has two safeguards. If the recording has no steps, `stop_recording` just discards it. If any call in it leads to that macro, at any depth and whatever the repeats, it's refused with `:would_call_recording(name)`. That can follow an edit or a rename since the call was played. The recording then goes on, so the person can mend or discard it.
 
-**Call `take_back` once each time that the person undoes** a command that you passed to `record`, or a whole run. If one undo takes back several such commands, call it once for each. Don't call it if there was nothing to undo, or for something that isn't recorded as a command, such as what was typed for `record_prompt`, since it would remove the command before that.
+**Call `take_back` once each time that the person undoes** a command that you passed to `record`, or a whole run. **If one undo takes back several,** such as a paste that arrived as keys, call `take_back_several` once with their number. A loop of `take_back` can take minutes there. Don't call either if there was nothing to undo, or for something that isn't recorded as a command, such as what was typed for `record_prompt`, since it would remove the command before that.
 
 **A rename** changes the calls in every macro, including the macro's own, and in a recording that's under way. It changes no counter, label or command, nor the name that the recording will be saved under. It's refused with the first of these that applies: `:no_such_macro(name)`, `:name_taken(new_name)` if another macro has that name, and `:name_being_recorded(new_name)`, since saving would replace the macro. Renaming a macro to its own name works, and changes nothing. It looks through every macro, which takes about 10 ms for 100,000 short ones. As with any edit, a run that has been played goes on with the macros as they were.
 
-A recording keeps each command once as it was given, beside its merged steps. `take_back` merges the rest of that step again, so it takes about as long as recording that step and those after it did.
+A recording keeps each command once as it was given, beside its merged steps. `take_back` merges the rest of that step again, so it takes about as long as recording that step and those after it did. `take_back_several` does that just once, from the earliest step that it changes.
 
 ## Playing
 | Call | What it does |
@@ -131,7 +132,7 @@ A call that's refused fails with a `Problem`, and changes nothing. NOTES.md has 
 - While you record, each command, prompt and change to a counter is added at the end, just as it was given. A command replaces the one before it exactly when `merge` joins the two, and then with `merge`'s answer.
 - Playing a macro while recording adds one call to the recording, and nothing is added while the run lasts. Canceling removes that call if the run has had no event, and otherwise leaves it.
 - `take_back` removes just the latest command or call that was given, and returns true. If there's none, or a run is playing, it returns false and changes nothing.
-- A recording always holds just what it was given, merged in order, less what `take_back` or canceling has removed. Its calls follow any renames.
+- A recording always holds just what it was given, merged in order, less what taking back or canceling has removed. Its calls follow any renames.
 - While you record over a macro that has steps, `play` refuses that macro and exactly those that call it, at any depth. `stop_recording` is refused exactly when a call in the recording leads to it, as the macros are then.
 - `define`, `replace_steps`, `remove` and `stop_recording` store or remove exactly the steps that they should, and leave every other macro alone.
 - Saving a recording never replaces a macro's steps with nothing, or with steps that lead back to it. Stopping an empty recording of a macro that has steps only ends the recording, and isn't an edit.
@@ -172,7 +173,7 @@ proved.stet also proves that:
 - They're checked with Int or the demo's edits as the command type, and with the default `merge` or the demo's, so not with yours. The package never looks inside a command.
 - They assume that memory and time don't run out, and only the step budget limits what a run uses. One `next` can spend the whole budget on calls and counter steps, with no chance to cancel. On a budget of 10 million, a macro that calls itself takes 1.4 GB.
 - Whether your `merge` keeps the meaning of two commands, and whether your undo takes back a group and calls `take_back` and `forget_stop` when it should, is up to you. The demo's are only tested.
-- A recording's memory and the time that `take_back`, `take_up` and `rename` take were only measured. Taking back all of a long merged step is slow: 25 s for 20,000 letters.
+- A recording's memory and the time that taking back, `take_up` and `rename` take were only measured.
 - The wording of positions, outcomes and problems is only tested, including how a long position is shortened. So are the defaults of `repeat`, `way` and `step_budget`.
 - A repetition until failure ends after about 2^56 passes even if nothing fails, since a position can't number more. No single run's budget gets there.
 

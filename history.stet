@@ -39,26 +39,44 @@ pub fn History.add(
   @given.push(step)
 }
 
-// Goes back to before the step that has the latest command or call, and adds all the rest again.
+// Removes this many of the latest commands and calls, or all if there are fewer, and returns how
+// many. It goes back to before the step that has the earliest of them, and adds all the rest again.
+// That's the slow part, so it's done just once.
 pub fn History.take_back(
   edit self,
   edit steps: List<Step<Command>>,
+  count: Size,
   merge: fn(Command, Command) -> Command?,
-) -> Bool {
+) -> Size {
   proved require steps.size == @step_count()
 
   claim steps.size == @step_count()
-  claim match (old @given).find_last_where(step => step is :command(_) | :call(_, _)) {
-    some(at) => result and identical(@given, (old @given).without(at))
-    none => not result and identical(self, old self) and identical(steps, old steps)
-  }
-
+  claim identical(@given, taken_back(old @given, count))
+  claim result == (old @given).size - @given.size
+  claim if result == 0 { identical(self, old self) and identical(steps, old steps) }
   claim if (old self).explains(old steps, merge) { @explains(steps, merge) }
 
-  latest = @given.find_last_where(step => step is :command(_) | :call(_, _)) else return false
-  _ = @given.remove(latest)
-  kept = @starts.partition_point(start => start <= latest) - 1
-  rest = @given.split_off(@starts[kept])
+  var from: Size = @given.size, taken: Size = 0
+  while taken < count and @given[..from].find_last_where(is_command_or_call) is some(at) {
+    decreases from
+    invariant from <= @given.size and taken <= count and (taken == 0) == (from == @given.size)
+    invariant identical(
+      taken_back(@given, taken),
+      @given[..from] + @given[from..].filter(step => not is_command_or_call(step)),
+    )
+    invariant taken_back(@given, taken).size == @given.size - taken
+
+    from = at
+    taken += 1
+  }
+
+  proof if taken < count { nothing_more_goes(@given, taken, count) }
+  if taken == 0 { return 0 }
+
+  var staying = @given.split_off(from)
+  staying.retain(step => not is_command_or_call(step))
+  kept = @starts.partition_point(start => start <= from) - 1
+  rest = @given.split_off(@starts[kept]) + staying
   @starts.truncate(kept)
   steps.truncate(kept)
   spec all = rest
@@ -70,7 +88,11 @@ pub fn History.take_back(
     @add(edit steps, step, merge)
   }
 
-  true
+  taken
+}
+
+fn is_command_or_call<Command: Owned>(step: Step<Command>) -> Bool {
+  step is :command(_) | :call(_, _)
 }
 
 // Renames the calls in the recording's steps, and in what they're worked out from. No command
@@ -111,6 +133,26 @@ pub spec fn History.explains(
   identical(steps, merged(@given, merge))
     and @starts.size == steps.size
     and every at, start in @starts { identical(steps[..at], merged(@given[..start], merge)) }
+}
+
+// What's left once the latest command or call has been removed this many times.
+pub spec fn taken_back<Command: Owned>(given: [Step<Command>], count: Int) -> [Step<Command>] {
+  decreases count
+
+  if count <= 0 { return given }
+  before = taken_back(given, count - 1)
+  at = before.find_last_where(step => step is :command(_) | :call(_, _)) else return before
+  before.without(at)
+}
+
+proof fn nothing_more_goes<Command: Owned>(given: [Step<Command>], taken: Int, count: Int) {
+  decreases count
+  require 0 <= taken <= count
+  require every step in taken_back(given, taken) { step is not (:command(_) | :call(_, _)) }
+
+  claim identical(taken_back(given, count), taken_back(given, taken))
+
+  if count > taken { nothing_more_goes(given, taken, count - 1) }
 }
 
 // The steps that these come to, when each command is merged into the step before it if it can be.

@@ -8,7 +8,7 @@ must terminate
 
 import ./calls { calls, has_chain, has_chain_from, leads_to, own_steps_add_no_chain }
 import ./counters { Counters }
-import ./history { History }
+import ./history { History, taken_back }
 import ./outcome
 import ./playback { Playback }
 import ./problem
@@ -65,6 +65,7 @@ pub type Macros<Command: Owned + Copy> {
     set_counter,
     add_to_counter,
     take_back,
+    take_back_several,
     play,
     cancel,
     rename,
@@ -155,6 +156,7 @@ pub type Macros<Command: Owned + Copy> {
     set_counter,
     add_to_counter,
     take_back,
+    take_back_several,
     play,
     cancel,
     rename,
@@ -539,9 +541,25 @@ pub fn Macros.take_back(edit self) -> Bool {
     not result and identical(self, old self)
   }
 
-  if @is_playing() { return false }
-  edit recording = @recording else return false
-  @history.take_back(edit recording.steps, @merge)
+  @take_back_several(1) == 1
+}
+
+// Leaves just what `count` calls of `take_back` would, and returns how many commands and calls
+// went. It takes about as long as recording them did, where those calls can take far longer.
+pub fn Macros.take_back_several(edit self, count: Size) -> Size {
+  spec before = (old self).given()
+
+  claim identical(
+    @given(),
+    if (old self).is_playing() { before } else { taken_back(before, count) },
+  )
+  claim result == before.size - @given().size
+  claim @recording?.name == old @recording?.name
+  claim if result == 0 { identical(self, old self) }
+
+  if @is_playing() { return 0 }
+  edit recording = @recording else return 0
+  @history.take_back(edit recording.steps, count, @merge)
 }
 
 // Starts a run, whose events then come from `next`. It takes at most `step_budget` steps. If a

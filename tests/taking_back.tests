@@ -94,31 +94,49 @@ test "a long recording can be taken back to its start" {
   expect count == 150_000 and recorded(macros).is_empty()
 }
 
-// Does what README.md asks of a caller whose one undo takes back this many commands or calls.
-fn undo(edit macros: Macros<Command>, count: Size) {
-  for _ in 0..count { _ = macros.take_back() }
-}
-
-// This would run out of time if the rest of the step were merged again for each letter.
-test "one undo takes back a long paste" {
-  var macros = recording_of(List.filled(100_000, "a"))
-  undo(edit macros, 99_999)
-  expect recorded(macros) == [typed("a")]
-}
-
 fn give(edit macros: Macros<Command>, steps: [Step<Command>]) {
   for step in steps {
     match step {
       :command(command) => macros.record(command)
       :call(name, repeat) => {
         macros.play(name, repeat)
-        while macros.next() is not none {}
+        while macros.next() is some(event) {
+          if event is :command(_) { macros.report(succeeded: true) }
+        }
       }
       :prompt(label) => macros.record_prompt(label)
       :set_counter(name, value) => macros.set_counter(name, value)
       :add_to_counter(name, amount) => macros.add_to_counter(name, amount)
     }
   }
+}
+
+test "several are taken back at once, and it says how many went" {
+  var macros = recording_of(["a", "b"])
+  macros.add_to_counter("n", 1)
+  give(edit macros, [typed("c"), :call("m", :times(1)), typed("d")])
+  before = recorded(macros)
+  expect macros.take_back_several(0) == 0 and recorded(macros) == before
+  expect macros.take_back_several(4) == 4
+  expect recorded(macros) == [typed("a"), :add_to_counter("n", 1)]
+  expect macros.take_back_several(each(5, Size.largest())) == 1
+  expect recorded(macros) == [:add_to_counter("n", 1)] and macros.counter("n") == 1
+}
+
+test "none go during a run, or outside a recording" {
+  var macros = recording_of(["a"])
+  macros.play("m")
+  expect macros.take_back_several(2) == 0
+  macros.cancel()
+  macros.stop_recording()
+  expect macros.take_back_several(2) == 0 and macros.steps_of("new") == [typed("a")]
+}
+
+// This would run out of time if the rest of the step were merged again for each letter.
+test "one undo takes back a long paste" {
+  var macros = recording_of(List.filled(100_000, "a"))
+  expect macros.take_back_several(99_999) == 99_999
+  expect recorded(macros) == [typed("a")]
 }
 
 test "one undo of any size is quick, whatever was recorded and whatever stays" {
@@ -132,12 +150,13 @@ test "one undo of any size is quick, whatever was recorded and whatever stays" {
     give(edit wanted, if done < kept { [work] + staying } else { staying })
   }
 
-  undo(edit macros, 100_000 - kept)
+  expect macros.take_back_several(100_000 - kept) == 100_000 - kept
   expect recorded(macros) == recorded(wanted)
 }
 
 type Letter = a | b | c
 type Few = Int where 0 <= it <= 3
+type Several = Int where 0 <= it <= 6
 
 type Act =
   | type_in(Letter)
@@ -146,6 +165,7 @@ type Act =
   | count
   | play(cancel_after: Few, passes: Few)
   | take_back
+  | take_back_several(Several)
   | start_again
   | rename
 
@@ -177,7 +197,7 @@ fn merged(done: [Step<Command>]) -> List<Step<Command>> {
 fn run_opens_group(edit macros: Macros<Command>, cancel_after: Few) -> Bool {
   var events = 0, has_opened = false
   while macros.is_playing() {
-    expect not macros.take_back()
+    expect not macros.take_back() and macros.take_back_several(2) == 0
     if events == cancel_after { macros.cancel() }
     if macros.is_paused() { macros.resume() }
     if macros.next() == :begin_undo_group { has_opened = true }
@@ -221,6 +241,15 @@ test "a recording holds just what I did and didn't take back, in order" (acts: L
         latest = done.find_last_where(step => step is :command(_) | :call(_, _))
         expect macros.take_back() == (latest is not none)
         if latest is some(at) { _ = done.remove(at) }
+      }
+      :take_back_several(wanted) => {
+        size = done.size
+        for _ in 0..wanted {
+          at = done.find_last_where(step => step is :command(_) | :call(_, _)) else break
+          _ = done.remove(at)
+        }
+
+        expect macros.take_back_several(wanted) == size - done.size
       }
       :start_again => {
         macros.discard_recording()
