@@ -167,6 +167,7 @@ The rules on playing and taking up are proved against script.stet, which writes 
 
 proved.stet also proves that:
 - `record` and then `take_back`, or `play` and then `cancel`, leave a recording as it was.
+- `take_back_several` leaves just the recording that as many calls of `take_back` would, and returns how many of those would have removed something.
 - After a rename, every macro stands for the same commands as before, with its calls written out, unless some call already had the new name.
 
 ### Where the proofs stop

@@ -5,6 +5,7 @@
 part proofs/proved
 
 import ./calls { calls }
+import ./history { taken_back }
 import ./macros { Macros, Outcome, Place, Progress, Repeat, Script, Step }
 import ./renaming { renamed }
 import ./script { horizon }
@@ -185,6 +186,33 @@ pub fn play_and_cancel(edit macros: Macros<Int>, name: Str, repeat: Repeat) {
 
   macros.play(name, repeat)
   macros.cancel()
+}
+
+// Taking back several at once leaves just what taking them back one by one would, and as many go.
+pub fn take_back_both_ways(
+  edit at_once: Macros<Int>,
+  edit one_by_one: Macros<Int>,
+  count: Size,
+) -> (Size, Size) {
+  proved require at_once.is_faithful() and identical(at_once, one_by_one)
+
+  claim result.0 == result.1
+  claim identical(at_once.recording, one_by_one.recording)
+  claim identical(at_once.given(), one_by_one.given())
+
+  var taken: Size = 0
+  for done in 0..count {
+    invariant one_by_one.is_faithful() and one_by_one.recording?.name == at_once.recording?.name
+    invariant identical(
+      one_by_one.given(),
+      if at_once.is_playing() { at_once.given() } else { taken_back(at_once.given(), done) },
+    )
+    invariant taken == at_once.given().size - one_by_one.given().size
+
+    if one_by_one.take_back() { taken += 1 }
+  }
+
+  (at_once.take_back_several(count), taken)
 }
 
 // A rename changes no macro's commands, at any depth, unless a call was waiting for the new name.
