@@ -1,4 +1,5 @@
 import macros { Macros, Step }
+import tasks
 import ./helpers { call, commands, drain, one_macro, play, stop_text, take_up, type_in }
 
 test "a macro keeps its steps under the new name, and the old one is free" {
@@ -86,6 +87,22 @@ test "a macro that 100,000 others call is renamed during a run" {
   macros.rename("m", "z")
   for number in 0..100_000 {
     expect macros.steps_of("{number}") == commands("v") + call("z")
+  }
+}
+
+// There, every edit of a Frozen value copies it, so this would run out of time with one for each
+// caller.
+test "a macro that 100,000 others call is renamed in an isolated task" {
+  var macros = one_macro(commands("u"))
+  for number in 0..100_000 { macros.define("{number}", commands("v") + call("m")) }
+  renamed = tasks.isolated(() => {
+    var draft = copy macros
+    draft.rename("m", "z")
+    draft
+  })
+
+  for number in 0..100_000 {
+    expect renamed.steps_of("{number}") == commands("v") + call("z")
   }
 }
 
