@@ -21,6 +21,7 @@ None.
 15. Saving a recording never replaces a macro's steps with nothing, or with steps that lead back to it.
 16. When a run leaves a stop, its outcome names just that place.
 17. Taking back several at once leaves just what taking them back one by one would.
+18. Wherever it's called from, a rename's time is in proportion to the macros' total size.
 
 ## Other rules
 - A failure ends the nearest repetition that was asked to go until failure, with everything inside it, and the macro that called it goes on. If there's none, it ends the whole run, so a failure in "repeat 5 times" also stops that macro's caller.

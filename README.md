@@ -79,7 +79,7 @@ A `Step` is `:command(command)`, `:call(name, repeat)`, `:prompt(label)`, `:set_
 
 **Call `take_back` once each time that the person undoes** a command that you passed to `record`, or a whole run. **If one undo takes back several,** such as a paste that arrived as keys, call `take_back_several` once with their number. A loop of `take_back` can take minutes there. Don't call either if there was nothing to undo, or for something that isn't recorded as a command, such as what was typed for `record_prompt`, since it would remove the command before that.
 
-**A rename** changes the calls in every macro, including the macro's own, and in a recording that's under way. It changes no counter, label or command, nor the name that the recording will be saved under. It's refused with the first of these that applies: `:no_such_macro(name)`, `:name_taken(new_name)` if another macro has that name, and `:name_being_recorded(new_name)`, since saving would replace the macro. Renaming a macro to its own name works, and changes nothing. It looks through every macro, which takes about 10 ms for 100,000 short ones. As with any edit, a run that has been played goes on with the macros as they were.
+**A rename** changes the calls in every macro, including the macro's own, and in a recording that's under way. It changes no counter, label or command, nor the name that the recording will be saved under. It's refused with the first of these that applies: `:no_such_macro(name)`, `:name_taken(new_name)` if another macro has that name, and `:name_being_recorded(new_name)`, since saving would replace the macro. Renaming a macro to its own name works, and changes nothing. Wherever it's called from, its time is in proportion to the macros' total size: 5 to 25 ms for 100,000 short ones natively, and about 5 ms for 10,000 in JavaScript. As with any edit, a run that has been played goes on with the macros as they were.
 
 A recording keeps each command once as it was given, beside its merged steps. `take_back` merges the rest of that step again, so it takes about as long as recording that step and those after it did. `take_back_several` does that just once, from the earliest step that it changes.
 
@@ -171,10 +171,10 @@ proved.stet also proves that:
 - After a rename, every macro stands for the same commands as before, with its calls written out, unless some call already had the new name.
 
 ### Where the proofs stop
-- They're checked with Int or the demo's edits as the command type, and with the default `merge` or the demo's, so not with yours. The package never looks inside a command.
+- They're checked with Int, Text or the demo's edits as the command type, and with the default `merge` or one that joins letters or edits, so not with yours. The package never looks inside a command.
 - They assume that memory and time don't run out, and only the step budget limits what a run uses. One `next` can spend the whole budget on calls and counter steps, with no chance to cancel. On a budget of 10 million, a macro that calls itself takes 1.4 GB.
 - Whether your `merge` keeps the meaning of two commands, and whether your undo takes back a group and calls `take_back` and `forget_stop` when it should, is up to you. The demo's are only tested.
-- A recording's memory and the time that taking back, `take_up` and `rename` take were only measured.
+- A recording's memory and the time that `take_up` takes were only measured. The time of `rename` and of taking back is only tested, natively and as JavaScript, by test/speed.sh.
 - The wording of positions, outcomes and problems is only tested, including how a long position is shortened. So are the defaults of `repeat`, `way` and `step_budget`.
 - A repetition until failure ends after about 2^56 passes even if nothing fails, since a position can't number more. No single run's budget gets there.
 

@@ -12,7 +12,7 @@ import ./history { History, taken_back }
 import ./outcome
 import ./playback { Playback }
 import ./problem
-import ./renaming { has_call, rename_calls, renamed }
+import ./renaming { callers_of, rename_macro, renamed }
 import ./script
 import ./steps { Library }
 import ./stop { Stop }
@@ -36,6 +36,8 @@ pub data Recording<Command: Owned> { name: Text, steps: List<Step<Command>> }
 
 // One person's macros, with the one that they're recording and the one that's playing.
 pub type Macros<Command: Owned + Copy> {
+  // Runs and copies of this value share it. In JavaScript, an isolated task or a server's request,
+  // each `edit_value` copies all of it, so a method should make just one.
   library: Frozen<Library<Command>>,
   counters: Counters = Counters.new(),
   merge: fn(Command, Command) -> Command?,
@@ -341,39 +343,24 @@ pub fn Macros.rename(edit self, name: Str, new_name: Str) fails Problem {
     @history.rename_calls(edit recording.steps, name, new_name, @merge)
   }
 
-  @rename_in_callers(name, new_name)
-  moved = @remove(name) else panic("the macro was found above")
-  @define(new_name, moved)
+  @note_edit_of_callers(name)
+  @note_edit(name)
+  @note_edit(new_name)
+  @library.edit_value(library => rename_macro(edit library, name, new_name))
 }
 
-fn Macros.rename_in_callers(edit self, name: Str, new_name: Str) {
-  claim every each: Text { @has_renamed_calls(each, name, new_name, since: old self) }
+fn Macros.note_edit_of_callers(edit self, name: Str) {
   claim every each: Text {
-    @has_noted_edit_if(calls(old @library, each, name), each, since: old self)
+    @has_noted_edit_if(calls(@library, each, name), each, since: old self)
   }
 
-  callers = @library.keys()
+  callers = callers_of(@library, name)
   for done, caller in callers {
     invariant every each: Text {
-      if callers[..done].has(each) {
-        @has_renamed_calls(each, name, new_name, since: old self)
-      } else {
-        identical(@library.get(each), (old @library).get(each))
-      }
+      @has_noted_edit_if(callers[..done].has(each), each, since: old self)
     }
 
-    invariant every each: Text {
-      @has_noted_edit_if(
-        callers[..done].has(each) and calls(old @library, each, name),
-        each,
-        since: old self,
-      )
-    }
-
-    if has_call(@library[caller], name) {
-      @note_edit(caller)
-      @library.edit_value(library => rename_calls(edit library[caller], name, new_name))
-    }
+    @note_edit(caller)
   }
 }
 
@@ -1036,20 +1023,6 @@ pub spec fn Macros.has_noted_edit(self, name: Str, since: Macros<Command>) -> Bo
           == (other == name or since.is_edited_since_stopped_run(other)))
       and (not @is_playing()
         or @edited_during_run.has(other) == (other == name or since.edited_during_run.has(other)))
-  }
-}
-
-// Whether this macro is as it was, but for the name in its calls.
-pub spec fn Macros.has_renamed_calls(
-  self,
-  caller: Str,
-  name: Str,
-  new_name: Str,
-  since: Macros<Command>,
-) -> Bool {
-  match since.steps_of(caller) {
-    some(before) => identical(@steps_of(caller), some(renamed(before, name, new_name)))
-    none => @steps_of(caller) is none
   }
 }
 
