@@ -81,6 +81,8 @@ A `Step` is `:command(command)`, `:call(name, repeat)`, `:prompt(label)`, `:set_
 
 **A rename** changes the calls in every macro, including the macro's own, and in a recording that's under way. It changes no counter, label or command, nor the name that the recording will be saved under. It's refused with the first of these that applies: `:no_such_macro(name)`, `:name_taken(new_name)` if another macro has that name, and `:name_being_recorded(new_name)`, since saving would replace the macro. Renaming a macro to its own name works, and changes nothing. Wherever it's called from, its time is in proportion to the macros' total size: 5 to 25 ms for 100,000 short ones natively, and about 5 ms for 10,000 in JavaScript. As with any edit, a run that has been played goes on with the macros as they were.
 
+**With thousands of macros, edits can be slow.** In JavaScript, Go, an isolated task or a server's request, each `define`, `replace_steps`, `remove` or save copies all the macros. That's about 10 ms among 100,000 short ones natively, and 1 ms among 10,000 in JavaScript, where defining those 10,000 takes 4 to 12 s. In an ordinary native program or Wasm, only the first edit during a run, or after the `Macros` has been copied, does that. In return, neither starting a run nor copying a `Macros` ever copies the macros.
+
 A recording keeps each command once as it was given, beside its merged steps. `take_back` merges the rest of that step again, so it takes about as long as recording that step and those after it did. `take_back_several` does that just once, from the earliest step that it changes.
 
 ## Playing
