@@ -59,7 +59,6 @@ pub fn History.take_back(
   var from: Size = @given.size, taken: Size = 0
   while taken < count and @given[..from].find_last_where(is_command_or_call) is some(at) {
     decreases from
-    invariant from <= @given.size and taken <= count and (taken == 0) == (from == @given.size)
     invariant identical(
       taken_back(@given, taken),
       @given[..from] + @given[from..].filter(step => not is_command_or_call(step)),
@@ -79,14 +78,7 @@ pub fn History.take_back(
   rest = @given.split_off(@starts[kept]) + staying
   @starts.truncate(kept)
   steps.truncate(kept)
-  spec all = rest
-  spec before = @given
-  for done, step in take rest {
-    invariant steps.size == @step_count() and identical(@given, before + all[..done])
-    invariant if (old self).explains(old steps, merge) { @explains(steps, merge) }
-
-    @add(edit steps, step, merge)
-  }
+  for step in take rest { @add(edit steps, step, merge) }
 
   taken
 }
