@@ -532,7 +532,7 @@ pub fn Macros.take_back(edit self) -> Bool {
 }
 
 // Leaves just what `count` calls of `take_back` would, and returns how many commands and calls
-// went. It takes about as long as recording them did, where those calls can take far longer.
+// went. Use it for an undo of many: it merges the rest again once, and not once for each.
 pub fn Macros.take_back_several(edit self, count: Size) -> Size {
   spec before = (old self).given()
 

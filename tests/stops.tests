@@ -102,7 +102,7 @@ test "after a cancellation, the outcome names the place that a take-up goes on f
   expect take_up(edit macros) == "[{rest}] finished"
 }
 
-test "that outcome may name a caller's next step, and names the run's last command if none is left" {
+test "that outcome names a caller's next step, or the run's last command if none is left" {
   var macros = Macros<Char>.new()
   macros.define("b", commands("uv"))
   macros.define("a", call("b", :times(2)) + commands("wx"))
