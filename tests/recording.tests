@@ -1,4 +1,4 @@
-import macros { Macros }
+import macros { Macros, Recording }
 import ./helpers { call, commands, drain, one_macro, play, type_in }
 
 test "a recording has what was done between its start and its stop" {
@@ -11,6 +11,13 @@ test "a recording has what was done between its start and its stop" {
   type_in(edit macros, "d")
   expect macros.recording is none
   expect play(edit macros, "new") == "[bc] finished"
+}
+
+test "a recording is plain data, which a caller can build and compare" {
+  var macros = Macros<Char>.new()
+  macros.start_recording("new")
+  type_in(edit macros, "ab")
+  expect macros.recording == Recording { name: "new", steps: commands("ab") }
 }
 
 test "playing while recording stores one call, however the run ends" {

@@ -200,6 +200,17 @@ test "a macro can't be given the name that's being recorded" {
   expect macros.steps_of("m") == commands("u")
 }
 
+test "nor can it in the middle of a run, which goes on" {
+  var macros = one_macro(commands("u"))
+  macros.start_recording("new")
+  macros.play("m")
+  expect macros.next() == :begin_undo_group
+  expect macros.rename("m", "new") fails :name_being_recorded("new")
+  expect drain(edit macros) == "u] finished"
+  macros.stop_recording()
+  expect macros.steps_of("m") == commands("u") and macros.steps_of("new") == call("m")
+}
+
 test "that refusal comes last, and doesn't stop a rename to a macro's own name" {
   var macros = one_macro(commands("u"))
   macros.define("a", [])

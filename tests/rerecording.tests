@@ -108,6 +108,14 @@ test "a recording that's only a prompt isn't empty" {
   expect macros.steps_of("m") == prompt("q")
 }
 
+test "nor is one that only changes a counter" {
+  var macros = one_macro(commands("uv"))
+  macros.start_recording("m")
+  macros.add_to_counter("n", 1)
+  macros.stop_recording()
+  expect macros.steps_of("m") is some([:add_to_counter("n", 1)])
+}
+
 fn save_refusal(edit macros: Macros<Char>) -> Text? {
   macros.stop_recording() catch problem { return "{problem}" }
   none
@@ -127,6 +135,31 @@ test "saving is refused if a rename has made the recording lead to its macro" {
   type_in(edit macros, "w")
   macros.stop_recording()
   expect macros.steps_of("m") == commands("w")
+}
+
+test "a recording that can't be saved keeps all of its steps" {
+  var macros = one_macro(commands("uv"))
+  macros.define("b", commands("w"))
+  macros.start_recording("m")
+  _ = play(edit macros, "b")
+  type_in(edit macros, "xyz")
+  macros.define("b", call("m"))
+  expect save_refusal(edit macros) == `that would call "m", which is being recorded`
+  expect macros.steps_of("m") == commands("uv")
+  expect macros.recording?.steps == call("b") + commands("xyz")
+}
+
+test "a save that's refused at a prompt doesn't disturb the run" {
+  var macros = one_macro(commands("uv"))
+  macros.define("b", prompt("q"))
+  macros.start_recording("m")
+  expect play(edit macros, "b") == "[<q>"
+  macros.define("b", call("m"))
+  expect save_refusal(edit macros) == `that would call "m", which is being recorded`
+  expect macros.is_paused()
+  macros.resume()
+  expect drain(edit macros) == "] finished"
+  expect macros.steps_of("m") == commands("uv") and macros.recording?.steps == call("b")
 }
 
 test "saving goes by the macros as they are then, whatever the repeats" {

@@ -42,6 +42,14 @@ test "prompts and changes to counters aren't taken back" {
   expect not macros.take_back()
 }
 
+test "a run that's taken back keeps its changes to counters" {
+  var macros = recording_of([])
+  macros.define("k", [:add_to_counter("n", 1)])
+  give(edit macros, [:set_counter("n", 0), :call("k", :times(1))])
+  expect macros.take_back()
+  expect recorded(macros) == [:set_counter("n", 0)] and macros.counter("n") == 1
+}
+
 test "a run that was canceled partway is one call, which can be taken back once it's over" {
   var macros = recording_of(["a"])
   macros.play("m")
@@ -72,6 +80,15 @@ test "a run that's canceled before it begins isn't recorded" {
   macros.record(:typed("b"))
   expect recorded(macros) == [typed("ab")]
   expect macros.take_back() and recorded(macros) == [typed("a")]
+}
+
+test "nor is a key that came between `play` and that cancellation" {
+  var macros = recording_of(["a"])
+  macros.define("m", [:command(:u)])
+  macros.play("m")
+  macros.record(:typed("b"))
+  macros.cancel()
+  expect recorded(macros) == [typed("a")]
 }
 
 test "a macro that was saved before that cancellation is left alone" {

@@ -22,6 +22,13 @@ test "a long run is finished on the default budget" {
   expect drain(edit macros) == "[{"abcde".repeat(5_000)}] finished"
 }
 
+test "a take-up that's given no budget gets the default one" {
+  var macros = one_macro([])
+  _ = play(edit macros, "m", :until_failure, step_budget: 0)
+  macros.take_up()
+  expect drain(edit macros) == `[] used up its step budget of 100000 at "m" step 1 (pass 100001)`
+}
+
 test "a failure reaches as far as in an unbroken run" {
   var macros = one_macro(call("b", :until_failure) + commands("w"))
   macros.define("b", commands("uV"))
@@ -137,4 +144,12 @@ test "the stop is used up at the opening marker" {
   macros.take_up()
   expect stop_text(macros) == `"m" step 2`
   expect macros.next() == :begin_undo_group and stop_text(macros) == "no stop"
+}
+
+test "forgetting the stop doesn't affect a run that has taken it up" {
+  var macros = one_macro(commands("uv"))
+  _ = play(edit macros, "m", step_budget: 1)
+  macros.take_up()
+  macros.forget_stop()
+  expect drain(edit macros) == "[v] finished" and stop_text(macros) == "no stop"
 }
