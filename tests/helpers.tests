@@ -1,5 +1,5 @@
 // In these tests a command is a letter, and a capital is one that fails.
-import macros { Macros, Repeat, Step, Way, position_text }
+import macros { Macros, Problem, Repeat, Step, Way, position_text }
 
 pub fn commands(letters: Str) -> List<Step<Char>> {
   letters.char_list().map(letter => :command(letter))
@@ -60,12 +60,30 @@ pub fn one_macro(steps: List<Step<Char>>) -> Macros<Char> {
   macros
 }
 
+pub type NameIndex = Int where 0 <= it <= 4
+pub type Few = Int where 0 <= it <= 2
+pub type Calls = List<(NameIndex, Few)> where it.size <= 3
+
+// Returns a macro for each list of calls, so any names that are left over are missing. The first
+// macro types a, sets the counter "a" and makes its calls, the second uses b, and so on.
+pub fn macros_with(names: [Str; 5], calls: [Calls]) -> Macros<Char> {
+  var macros = Macros<Char>.new()
+  for index, own in calls {
+    letter = "abcd"[index..=index]
+    var steps = commands(letter) + [Step<Char>.set_counter(letter, 1)]
+    for (called, count) in own { steps += call(names[called], :times(count)) }
+    macros.define(names[index], steps)
+  }
+
+  macros
+}
+
 pub fn stop_text(macros: Macros<Char>) -> Text {
   if macros.stop_position() is some(position) { position_text(position) } else { "no stop" }
 }
 
-// Takes this many commands that work, and then cancels while the next is under way.
-pub fn cancel_during(edit macros: Macros<Char>, earlier: Size, succeeded: Bool) -> Text {
+// Takes a run's opening marker and this many commands that work, and leaves the next under way.
+pub fn reach_command(edit macros: Macros<Char>, earlier: Size) {
   _ = macros.next()
   for _ in 0..earlier {
     _ = macros.next()
@@ -73,7 +91,18 @@ pub fn cancel_during(edit macros: Macros<Char>, earlier: Size, succeeded: Bool) 
   }
 
   _ = macros.next()
+}
+
+// Cancels while that command is under way, and then reports it.
+pub fn cancel_during(edit macros: Macros<Char>, earlier: Size, succeeded: Bool) -> Text {
+  reach_command(edit macros, earlier)
   macros.cancel()
   macros.report(succeeded)
   drain(edit macros)
+}
+
+// Tries a call, and returns the wording of the refusal, if there is one.
+pub fn refusal(attempt: fn() fails Problem) -> Text? {
+  attempt() catch problem { return "{problem}" }
+  none
 }

@@ -1,6 +1,8 @@
 import macros { Macros, Step }
 import tasks
-import ./helpers { call, commands, drain, one_macro, play, stop_text, take_up, type_in }
+import ./helpers {
+  Calls, call, commands, drain, macros_with, one_macro, play, refusal, stop_text, take_up, type_in,
+}
 
 test "a macro keeps its steps under the new name, and the old one is free" {
   var macros = Macros<Char>.new()
@@ -205,7 +207,7 @@ test "nor can it in the middle of a run, which goes on" {
   macros.start_recording("new")
   macros.play("m")
   expect macros.next() == :begin_undo_group
-  expect macros.rename("m", "new") fails :name_being_recorded("new")
+  expect refusal(() => macros.rename("m", "new")) == `a macro named "new" is being recorded`
   expect drain(edit macros) == "u] finished"
   macros.stop_recording()
   expect macros.steps_of("m") == commands("u") and macros.steps_of("new") == call("m")
@@ -236,27 +238,13 @@ test "renaming a macro while its name is being recorded again keeps both" {
 }
 
 type Name = a | b | c | d | e
-type Few = Int where 0 <= it <= 2
-type Calls = List<(Few, Few)> where it.size <= 3
-
-// Each macro types a letter of its own, sets a counter that has its name, and makes its calls.
-fn macros_named(names: [Str; 3], calls: [Calls; 3]) -> Macros<Char> {
-  var macros = Macros<Char>.new()
-  for index, own in calls {
-    original = Name.all[index].name
-    steps: List<Step<Char>> = own.map(((called, count)) => :call(names[called], :times(count)))
-    macros.define(names[index], commands(original) + [Step<Char>.set_counter(original, 1)] + steps)
-  }
-
-  macros
-}
 
 test "after any renames, the macros are as if they had been written with those names" (
   calls: [Calls; 3],
   renames: List<(Name, Name)>,
 ) {
-  var names: [Str; 3] = ["a", "b", "c"]
-  var macros = macros_named(names, calls)
+  var names: [Str; 5] = ["a", "b", "c", "gone", "lost"]
+  var macros = macros_with(names, calls)
   for (from, to) in renames {
     if names.find(from.name) is some(at) and (from == to or not names.has(to.name)) {
       macros.rename(from.name, to.name)
@@ -265,7 +253,7 @@ test "after any renames, the macros are as if they had been written with those n
       expect macros.rename(from.name, to.name) fails :no_such_macro(_) | :name_taken(_)
     }
 
-    wanted = macros_named(names, calls)
+    wanted = macros_with(names, calls)
     expect macros.names() == wanted.names()
     for name in names { expect macros.steps_of(name) == wanted.steps_of(name) }
   }

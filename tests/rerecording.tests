@@ -1,16 +1,12 @@
 import macros { Macros, Step }
-import ./helpers { call, commands, drain, one_macro, play, prompt, take_up, type_in }
-
-// Tries to play a macro, and returns the wording of the refusal, if there is one.
-fn refusal(edit macros: Macros<Char>, name: Str) -> Text? {
-  macros.play(name, step_budget: 100) catch problem { return "{problem}" }
-  none
+import ./helpers {
+  Calls, call, commands, drain, macros_with, one_macro, play, prompt, refusal, take_up, type_in,
 }
 
 test "a macro can't be played while it's being recorded again" {
   var macros = one_macro(commands("uv"))
   macros.start_recording("m")
-  expect refusal(edit macros, "m") == `that would call "m", which is being recorded`
+  expect refusal(() => macros.play("m")) == `that would call "m", which is being recorded`
   expect not macros.is_playing() and macros.recording?.steps.is_empty() == true
   type_in(edit macros, "w")
   macros.stop_recording()
@@ -23,8 +19,8 @@ test "nor can a macro that leads to it, though one that only calls itself can" {
   macros.define("b", call("a") + call("m", :times(0)))
   macros.define("c", call("c") + call("gone"))
   macros.start_recording("m")
-  expect refusal(edit macros, "a") == `that would call "m", which is being recorded`
-  expect refusal(edit macros, "gone") == `there's no macro named "gone"`
+  expect refusal(() => macros.play("a")) == `that would call "m", which is being recorded`
+  expect refusal(() => macros.play("gone")) == `there's no macro named "gone"`
   expect play(edit macros, "c", step_budget: 10).starts_with("[] used up its step budget of 10 ")
   expect macros.recording?.steps == call("c")
 }
@@ -116,11 +112,6 @@ test "nor is one that only changes a counter" {
   expect macros.steps_of("m") is some([:add_to_counter("n", 1)])
 }
 
-fn save_refusal(edit macros: Macros<Char>) -> Text? {
-  macros.stop_recording() catch problem { return "{problem}" }
-  none
-}
-
 test "saving is refused if a rename has made the recording lead to its macro" {
   var macros = one_macro(commands("uv"))
   macros.define("tmp", call("m"))
@@ -128,7 +119,7 @@ test "saving is refused if a rename has made the recording lead to its macro" {
   macros.start_recording("m")
   _ = play(edit macros, "a")
   macros.rename("tmp", "later")
-  expect save_refusal(edit macros) == `that would call "m", which is being recorded`
+  expect refusal(() => macros.stop_recording()) == `that would call "m", which is being recorded`
   expect macros.steps_of("m") == commands("uv") and macros.recording?.steps == call("a")
 
   expect macros.take_back()
@@ -144,7 +135,7 @@ test "a recording that can't be saved keeps all of its steps" {
   _ = play(edit macros, "b")
   type_in(edit macros, "xyz")
   macros.define("b", call("m"))
-  expect save_refusal(edit macros) == `that would call "m", which is being recorded`
+  expect refusal(() => macros.stop_recording()) == `that would call "m", which is being recorded`
   expect macros.steps_of("m") == commands("uv")
   expect macros.recording?.steps == call("b") + commands("xyz")
 }
@@ -155,7 +146,7 @@ test "a save that's refused at a prompt doesn't disturb the run" {
   macros.start_recording("m")
   expect play(edit macros, "b") == "[<q>"
   macros.define("b", call("m"))
-  expect save_refusal(edit macros) == `that would call "m", which is being recorded`
+  expect refusal(() => macros.stop_recording()) == `that would call "m", which is being recorded`
   expect macros.is_paused()
   macros.resume()
   expect drain(edit macros) == "] finished"
@@ -169,7 +160,7 @@ test "saving goes by the macros as they are then, whatever the repeats" {
   _ = play(edit macros, "b")
   type_in(edit macros, "x")
   macros.define("b", call("m", :times(0)))
-  expect save_refusal(edit macros) == `that would call "m", which is being recorded`
+  expect refusal(() => macros.stop_recording()) == `that would call "m", which is being recorded`
   macros.define("b", commands("y"))
   macros.stop_recording()
   expect macros.steps_of("m") == call("b") + commands("x")
@@ -204,31 +195,17 @@ test "saving follows all of a recording's calls in one search" {
   expect macros.stop_recording() succeeds
 }
 
-type Name = m | a | b | c | gone
-type Few = Int where 0 <= it <= 2
-type Calls = List<(Name, Few)> where it.size <= 2
-
-// Each macro but "gone" types its own name, and then makes its calls.
-fn macros_with(calls: [Calls; 4]) -> Macros<Char> {
-  var macros = Macros<Char>.new()
-  for index, own in calls {
-    name = Name.all[index].name
-    steps: List<Step<Char>> = own.map(((called, count)) => :call(called.name, :times(count)))
-    macros.define(name, commands(name) + steps)
-  }
-
-  macros
-}
-
 // The commands in a log from `drain`.
 fn issued(log: Str) -> Text { log.cut(']').0 }
 
 test "whatever I play while recording a macro again, the saved macro does what I saw" (
   calls: [Calls; 4],
 ) {
-  var macros = macros_with(calls)
+  names: [Str; 5] = ["m", "a", "b", "c", "gone"]
+  var macros = macros_with(names, calls)
   macros.start_recording("m")
-  if refusal(edit macros, each(Name.all).name) is not none { return }
+  played = each(names)
+  if refusal(() => macros.play(played, step_budget: 100)) is not none { return }
   seen = drain(edit macros)
   macros.stop_recording()
 

@@ -1,14 +1,10 @@
 import macros { Macros, Repeat, Way }
-import ./helpers { call, commands, drain, one_macro, play, stop_text, take_up }
+import ./helpers { call, commands, drain, one_macro, play, reach_command, stop_text, take_up }
 
 // Has this many commands work, and the next one fail.
 fn fail_after(edit macros: Macros<Char>, earlier: Size) {
-  _ = macros.next()
-  for done in 0..=earlier {
-    _ = macros.next()
-    macros.report(succeeded: done < earlier)
-  }
-
+  reach_command(edit macros, earlier)
+  macros.report(succeeded: false)
   _ = drain(edit macros)
 }
 
