@@ -1,6 +1,9 @@
 import macros { Way }
 import system { FakeLog, FakeStdout }
 
+// A run prints its prompts, which only the first test reads.
+with Console = FakeStdout.new()
+
 test "the demo numbers a list, asks for amounts, undoes a runaway macro, and takes up a run" {
   var stdout = FakeStdout.new()
   code = with Console = edit stdout, Log = FakeLog.new() { main() }
@@ -47,7 +50,7 @@ test "what's undone while recording isn't replayed" {
   _ = app.perform(:down(1))
   app.macros.stop_recording()
   app.macros.play("m")
-  with Console = FakeStdout.new() { _ = app.play_on() }
+  _ = app.play_on()
   expect app.buffer.lines == ["ok", "ok"]
 }
 
@@ -58,7 +61,7 @@ test "an undo just after `play` leaves the text and the recording in step" {
   app.type_in("a")
   app.macros.play("m")
   app.undo()
-  with Console = FakeStdout.new() { _ = app.play_on() }
+  _ = app.play_on()
   expect app.buffer.lines == ["ab"]
   expect app.macros.recording?.steps is some([:command(:insert("a")), :call("m", _)])
 }
@@ -69,38 +72,33 @@ test "a replay leaves the text as the person's own keys did" (keys: List<Key>) {
   lines: List<Text> = ["one", "two", "three", "four"]
   var app = App.new(lines)
   app.macros.define("signature", [:command(:line_end), :command(:insert(" (Ann)"))])
-  with Console = FakeStdout.new() {
-    app.macros.start_recording("keys")
-    for key in keys {
-      match key {
-        :edit_text(change) => _ = app.perform(change)
-        :down => _ = app.perform(:down(1))
-        :count(amount) => app.macros.add_to_counter("number", amount)
-        :play_signature => {
-          app.macros.play("signature")
-          _ = app.play_on()
-        }
-        :undo => app.undo()
+  app.macros.start_recording("keys")
+  for key in keys {
+    match key {
+      :edit_text(change) => _ = app.perform(change)
+      :down => _ = app.perform(:down(1))
+      :count(amount) => app.macros.add_to_counter("number", amount)
+      :play_signature => {
+        app.macros.play("signature")
+        _ = app.play_on()
       }
+      :undo => app.undo()
     }
-
-    app.macros.stop_recording()
-    typed = replace(edit app.buffer, Buffer { lines })
-    app.macros.set_counter("number", 0)
-    app.macros.play("keys")
-    expect app.play_on()?.ending == :finished
-    expect app.buffer == typed
   }
+
+  app.macros.stop_recording()
+  typed = replace(edit app.buffer, Buffer { lines })
+  app.macros.set_counter("number", 0)
+  app.macros.play("keys")
+  expect app.play_on()?.ending == :finished
+  expect app.buffer == typed
 }
 
 test "undoing what was typed after a run leaves the run's work" {
   var app = App.new(["text"])
   app.macros.define("m", [:command(:insert("played "))])
-  with Console = FakeStdout.new() {
-    app.macros.play("m")
-    _ = app.play_on()
-  }
-
+  app.macros.play("m")
+  _ = app.play_on()
   _ = app.perform(:insert("typed "))
   app.undo()
   expect app.buffer.lines == ["played text"]
@@ -111,14 +109,11 @@ test "undoing what was typed after a run leaves the run's work" {
 test "an undo at a prompt doesn't leave the rest of the run with no way back" {
   var app = App.new(["text"])
   app.macros.define("m", [:command(:insert("a")), :prompt("?"), :command(:insert("b"))])
-  with Console = FakeStdout.new() {
-    app.macros.play("m")
-    _ = app.play_on()
-    app.undo()
-    app.macros.resume()
-    _ = app.play_on()
-  }
-
+  app.macros.play("m")
+  _ = app.play_on()
+  app.undo()
+  app.macros.resume()
+  _ = app.play_on()
   app.undo()
   expect app.buffer.lines == ["text"]
 }
@@ -127,7 +122,7 @@ fn stopped_after_one_line() -> App {
   var app = App.new(["a", "b", "c"])
   app.macros.define("m", [:command(:line_end), :command(:insert("!")), :command(:down(1))])
   app.macros.play("m", :times(2), step_budget: 3)
-  with Console = FakeStdout.new() { _ = app.play_on() }
+  _ = app.play_on()
   expect app.buffer.lines == ["a!", "b", "c"]
   app
 }
@@ -137,7 +132,7 @@ test "undoing a key keeps the stop, and the run that's taken up is undone by its
   app.type_in("x")
   app.undo()
   app.macros.take_up()
-  with Console = FakeStdout.new() { _ = app.play_on() }
+  _ = app.play_on()
   expect app.buffer.lines == ["a!", "b!", "c"]
   app.undo()
   expect app.buffer.lines == ["a!", "b", "c"]
@@ -153,7 +148,7 @@ test "undoing a later run forgets the stop only if that run left it, even at the
   var app = stopped_after_one_line()
   does_finish = each(true, false)
   app.macros.play("m", :times(if does_finish { 1 } else { 2 }), step_budget: 3)
-  with Console = FakeStdout.new() { _ = app.play_on() }
+  _ = app.play_on()
   app.undo()
   expect (app.macros.stop_position() is not none) == does_finish
   app.undo()
@@ -196,16 +191,14 @@ fn App.act(edit self, act: Act) -> Bool {
 test "each undo takes back one key or one whole run, and nothing else" (acts: List<Act>) {
   var app = App.new(["one", "two", "three"]), earlier = List<Buffer>()
   app.macros.define("m", [:command(:insert("a")), :prompt("?"), :command(:down(1))])
-  with Console = FakeStdout.new() {
-    // At the end, everything that's left is undone too.
-    for act in acts + [Act.cancel] + List.filled(acts.size, Act.undo) {
-      before = copy app.buffer
-      is_new = app.act(act)
-      if is_new { earlier.push(before) }
-      if act is :undo {
-        expect app.buffer
-          == if app.macros.is_playing() { before } else { earlier.pop() else before }
-      }
+
+  // At the end, everything that's left is undone too.
+  for act in acts + [Act.cancel] + List.filled(acts.size, Act.undo) {
+    before = copy app.buffer
+    is_new = app.act(act)
+    if is_new { earlier.push(before) }
+    if act is :undo {
+      expect app.buffer == if app.macros.is_playing() { before } else { earlier.pop() else before }
     }
   }
 }

@@ -76,19 +76,15 @@ test "a run that leaves no stop keeps the earlier one" {
 
   expect play(edit macros, "other") == "[x] finished"
   expect stop_text(macros) == `"m" step 2` and not macros.last_run_left_stop
-
-  macros.play("other")
-  expect cancel_during(edit macros, 0, succeeded: true) == `] canceled at "other" step 1`
-  expect stop_text(macros) == `"m" step 2` and not macros.last_run_left_stop
 }
 
 test "a run that's canceled during its last command, which then works, leaves an earlier stop alone" {
-  var macros = one_macro(commands("uv"))
+  var macros = one_macro(commands("uV"))
   macros.define("k", commands("w"))
-  _ = play(edit macros, "m", step_budget: 1)
+  _ = play(edit macros, "m", step_budget: each(1, 100))
   macros.play("k")
   expect cancel_during(edit macros, 0, succeeded: true) == `] canceled at "k" step 1`
-  expect stop_text(macros) == `"m" step 2`
+  expect stop_text(macros) == `"m" step 2` and not macros.last_run_left_stop
 }
 
 test "after a cancellation, the outcome names the place that a take-up goes on from" {
