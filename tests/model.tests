@@ -1,5 +1,5 @@
-// Compares playback with a recursive interpreter, which is written from SPEC.md and NOTES.md.
-// It never saves a position. When a run stops, it waits at that step to be taken up.
+// Compares playback with a recursive interpreter, which is written from SPEC.md, README.md and
+// NOTES.md. It never saves a position. When a run stops, it waits at that step to be taken up.
 import macros { Ending, Macros, Outcome, Place, Repeat, Step, Way }
 
 type Name = a | b | c | undefined
@@ -60,7 +60,8 @@ type Model {
   budget: Size,
   replies: List<Reply>,
   take_ups: List<TakeUp> = [],
-  is_stopped: Bool = false,
+  // The position of a command that worked after a cancellation, until the run reaches another step.
+  canceled_during: List<Place>? = none,
   edits: List<Name> = [],
   edits_before_run: Size = 0,
   spent: Int = 0,
@@ -68,7 +69,7 @@ type Model {
   seen: List<Seen> = [:begin],
 }
 
-data Stop { ending: Ending, position: List<Place>, is_step_done: Bool = false }
+data Ended { ending: Ending }
 type Leaving = failure | skipped_pass | given_up
 
 // Each edit removes a macro that's there, or defines one that isn't.
@@ -103,22 +104,19 @@ fn Model.run(edit self, name: Name, times: Times, callers: [Place]) fails Leavin
 // Takes a step, as many times as the run stops at it and is taken up again.
 fn Model.get_past(edit self, line: Line?, position: [Place]) fails Leaving {
   loop {
-    if @is_stopped {
-      way = @take_up(position)
-      if way == :skip_step { return }
-      if way == :skip_pass { fail Leaving.skipped_pass }
-    }
-
-    @take_step(line, position) catch Stop(stop) {
-      var ending = copy stop.ending
+    @take_step(line, position) catch Ended(ended) {
+      var ending = copy ended.ending
       if ending == :failed {
         if position[1..].any(place => place.repeat == :until_failure) { fail Leaving.failure }
         if position[0].repeat == :until_failure { ending = :repeated_until_failure }
       }
 
-      @seen.push(:end(Outcome { ending, position: stop.position }, @counters))
-      @is_stopped = true
-      if not stop.is_step_done { continue }
+      @seen.push(:end(Outcome { ending, position }, @counters))
+      match @take_up(position) {
+        :again => continue
+        :skip_step => return
+        :skip_pass => fail Leaving.skipped_pass
+      }
     }
 
     return
@@ -126,9 +124,6 @@ fn Model.get_past(edit self, line: Line?, position: [Place]) fails Leaving {
 }
 
 fn Model.take_up(edit self, position: [Place]) -> Way fails Leaving {
-  // The outcome names the stop, even if the run has got past a step to come to it.
-  some(:end(outcome, counters)) = @seen.pop() else panic("a run that has stopped has ended")
-  @seen.push(:end(Outcome { ending: outcome.ending, position }, counters))
   @seen.push(:stop(position))
   TakeUp { way, budget } = @take_ups.pop() else fail :given_up
   for place in position {
@@ -139,32 +134,32 @@ fn Model.take_up(edit self, position: [Place]) -> Way fails Leaving {
   }
 
   @seen.push(:begin)
-  @is_stopped = false
   @edits_before_run = @edits.size
   @budget = budget
   @spent = 0
   way
 }
 
-fn Model.take_step(edit self, line: Line?, position: [Place]) fails Stop | Leaving {
-  if @spent == @budget { fail Stop { ending: :out_of_steps(@budget), position } }
+fn Model.take_step(edit self, line: Line?, position: [Place]) fails Ended | Leaving {
+  if @canceled_during.take() is not none { fail Ended { ending: :canceled } }
+  if @spent == @budget { fail Ended { ending: :out_of_steps(@budget) } }
   @spent += 1
   step = line else return
   match step {
     :command(number) => @issue(number, position)
     :call(name, times) => {
-      if @body_of(name) is none { fail Stop { ending: :missing_macro(name.name), position } }
+      if @body_of(name) is none { fail Ended { ending: :missing_macro(name.name) } }
       @run(name, times, position)
     }
     :prompt(label) => {
       @seen.push(:prompt(label.name, position))
       reply = @next_reply()
-      if reply is some(:cancel | :cancel_and_fail) { fail Stop { ending: :canceled, position } }
+      if reply is some(:cancel | :cancel_and_fail) { fail Ended { ending: :canceled } }
       if reply is some(:give_input(number)) { @issue(number, position) }
     }
     :set(counter, value) => @counters[Int(counter)] = value
-    :add(counter, amount) => @add(counter, amount, position)
-    :add_too_much(counter) => @add(counter, Int.max_value(), position)
+    :add(counter, amount) => @add(counter, amount)
+    :add_too_much(counter) => @add(counter, Int.max_value())
   }
 }
 
@@ -176,20 +171,17 @@ fn Model.next_reply(edit self) -> Reply? {
   reply
 }
 
-fn Model.issue(edit self, number: u8, position: [Place]) fails Stop {
+fn Model.issue(edit self, number: u8, position: [Place]) fails Ended {
   @seen.push(:command(number, position, @counters))
   reply = @next_reply()
-  if reply == :cancel {
-    fail Stop { ending: :canceled, position, is_step_done: true }
-  }
-
-  if reply == :cancel_and_fail { fail Stop { ending: :canceled, position } }
-  if reply == :fail_it { fail Stop { ending: :failed, position } }
+  if reply == :cancel { @canceled_during = position }
+  if reply == :cancel_and_fail { fail Ended { ending: :canceled } }
+  if reply == :fail_it { fail Ended { ending: :failed } }
 }
 
-fn Model.add(edit self, counter: Counter, amount: Int, position: [Place]) fails Stop {
+fn Model.add(edit self, counter: Counter, amount: Int) fails Ended {
   if i128(@counters[Int(counter)]) + amount > Int.max_value() {
-    fail Stop { ending: :counter_overflow(counter.name), position }
+    fail Ended { ending: :counter_overflow(counter.name) }
   }
 
   @counters[Int(counter)] += amount
@@ -197,8 +189,12 @@ fn Model.add(edit self, counter: Counter, amount: Int, position: [Place]) fails 
 
 fn expected(take model: Model, times: Times) -> List<Seen> {
   model.run(:a, times, []) catch :given_up { return model.seen }
-  if model.is_stopped { return model.seen }
-  model.seen + [Seen.end(Outcome { ending: :finished, position: [] }, model.counters)]
+  outcome = match model.canceled_during {
+    some(position) => Outcome { ending: :canceled, position }
+    none => Outcome { ending: :finished, position: [] }
+  }
+
+  model.seen + [Seen.end(outcome, model.counters)]
 }
 
 fn counters_of(macros: Macros<u8>) -> [Int; 2] { [macros.counter("row"), macros.counter("column")] }
