@@ -2,7 +2,7 @@
 
 pub module
 
-part macros/editing
+part macros/editing, macros/recording, macros/counting
 
 // A panic in the middle of a run would take the person's unsaved work with it.
 must not panic
@@ -32,9 +32,6 @@ pub type Way = stop.Way
 
 // Enough for a short macro on each line of a long file, and soon reached by an endless one.
 pub const default_step_budget = 100_000
-
-// A macro that's still being recorded.
-pub data Recording<Command: Owned> { name: Text, steps: List<Step<Command>> }
 
 // One person's macros, with the one that they're recording and the one that's playing.
 pub type Macros<Command: Owned + Copy> {
@@ -229,186 +226,6 @@ fn Macros.note_edit_of_callers(edit self, name: Str) {
 fn Macros.note_edit(edit self, name: Str) {
   if @is_playing() { @edited_during_run.add(name) }
   if edit @stop is some(stop) { stop.edited.add(name) }
-}
-
-// A macro that already has this name is kept until the recording is saved.
-pub fn Macros.start_recording(edit self, name: Str) fails Problem {
-  claim succeeds == (old @recording is none and not (old self).is_playing())
-  claim if fails {
-    identical(self, old self)
-  } else {
-    @recording is some(started)
-      and started.name == name
-      and started.steps.is_empty()
-      and @given().is_empty()
-  }
-
-  claim if fails {
-    if old @recording is none { fails :already_playing } else { fails :already_recording }
-  }
-
-  if @recording is not none { fail :already_recording }
-
-  // The recording would look as if it had begun, but would leave out the rest of the run.
-  if @is_playing() { fail :already_playing }
-  @recording = Recording { name, steps: [] }
-}
-
-// Ends the recording, and saves it under its name. If that macro has steps to lose, an empty
-// recording is just discarded, and one that leads to it is refused and goes on.
-pub fn Macros.stop_recording(edit self) fails Problem {
-  claim match old @recording {
-    none => fails :not_recording
-    some(done) => if (old self).steps_of(done.name) is some([_, ..])
-        and has_chain_from(old @library, done.steps, done.name) {
-      fails :would_call_recording(called) and called == done.name
-    } else {
-      succeeds and @recording is none
-    }
-  }
-
-  claim if fails { identical(self, old self) }
-  claim if succeeds and old @recording is some(done) {
-    if done.steps.is_empty() and (old self).steps_of(done.name) is some([_, ..]) {
-      identical(self, Macros { ..old self, recording: none, history: @history })
-    } else {
-      identical(@steps_of(done.name), some(done.steps[..]))
-        and @has_noted_edit(done.name, since: old self)
-    }
-  }
-
-  claim if old @recording is some(done) {
-    every other: Text {
-      other == done.name or identical(@steps_of(other), (old self).steps_of(other))
-    }
-  }
-
-  // An edit or a rename may have changed where its calls lead since they were played.
-  if @recording is some(recording) { @check_calls(recording.steps) }
-
-  Recording { name, steps } = @recording.take() else fail :not_recording
-  @history = History.new()
-  if steps.is_empty() and @has_steps(name) { return }
-  @define(name, steps)
-  proof own_steps_add_no_chain(old @library, @library, name)
-}
-
-// Refuses steps that lead to the macro that's being recorded, if it has steps to lose.
-fn Macros.check_calls(self, steps: [Step<Command>]) fails Problem {
-  if @recording is some(recording)
-      and @has_steps(recording.name)
-      and leads_to(@library, steps, recording.name) {
-    fail :would_call_recording(recording.name)
-  }
-}
-
-// Ends the recording, if there is one, without saving it.
-pub fn Macros.discard_recording(edit self) {
-  claim @recording is none
-
-  @recording = none
-  @history = History.new()
-}
-
-// Notes a command that has just worked. It's ignored if nothing is being recorded, or if a macro is
-// playing, so every command can be passed here, wherever it came from.
-pub fn Macros.record(edit self, take command: Command) {
-  // It goes at the end, by itself unless the caller's rule merges it with the command before it.
-  claim if not @is_playing()
-      and old @recording is some(before)
-      and before.steps.last() is some(:command(earlier))
-      and @merge(earlier, old command) is some(merged) {
-    @recording is some(after)
-      and after.name == before.name
-      and identical(after.steps, before.steps[..before.steps.size - 1] + [Step.command(merged)])
-  } else {
-    @has_noted(:command(old command), since: old self)
-  }
-
-  claim @was_given(:command(old command), since: old self)
-
-  @record_step(:command(command))
-}
-
-// Marks a place where playback will pause for input. Whatever is typed for it now shouldn't be
-// passed to `record`, or it will be repeated as well.
-pub fn Macros.record_prompt(edit self, label: Str) {
-  claim @has_noted(:prompt(label), since: old self)
-
-  @record_step(:prompt(label))
-}
-
-// A command can read a counter as it's carried out, for example to number a list. Each starts at 0.
-pub fn Macros.counter(self, name: Str) -> Int { @counters.get(name) }
-
-// Sets a counter now, and records that as a step.
-pub fn Macros.set_counter(edit self, name: Str, value: Int) {
-  claim @counter(name) == value
-  claim every other: Text {
-    other == name or @counter(other) == (old self).counter(other)
-  }
-
-  claim @has_noted(:set_counter(name, value), since: old self)
-
-  @counters.set(name, value)
-  @record_step(:set_counter(name, value))
-}
-
-// Adds to a counter now, and records that as a step.
-pub fn Macros.add_to_counter(edit self, name: Str, amount: Int) fails Problem {
-  spec sum = (old self).counter(name) + amount
-
-  claim succeeds == (Int.min_value() <= sum <= Int.max_value())
-  claim if fails { fails :counter_overflow(full) and full == name }
-  claim if fails { identical(self, old self) } else { @counter(name) == sum }
-  claim every other: Text {
-    other == name or @counter(other) == (old self).counter(other)
-  }
-
-  claim if succeeds { @has_noted(:add_to_counter(name, amount), since: old self) }
-
-  @counters.add(name, amount) catch _ { fail :counter_overflow(name) }
-  @record_step(:add_to_counter(name, amount))
-}
-
-fn Macros.record_step(edit self, take step: Step<Command>) {
-  if @is_playing() { return }
-  edit recording = @recording else return
-  @history.add(edit recording.steps, step, @merge)
-}
-
-// Removes the latest command or call from the recording, as if it had never been given, and returns
-// whether there was one. Prompts and changes to counters stay. Like `record`, it's ignored outside
-// a recording and during a run, so it can be called for every undo of an edit or a run.
-pub fn Macros.take_back(edit self) -> Bool {
-  spec before = (old self).given()
-  spec latest = before.find_last_where(step => step is :command(_) | :call(_, _))
-
-  claim if latest is some(at) and not (old self).is_playing() {
-    result and identical(@given(), before.without(at)) and @recording?.name == old @recording?.name
-  } else {
-    not result and identical(self, old self)
-  }
-
-  @take_back_several(1) == 1
-}
-
-// Leaves just what `count` calls of `take_back` would, and returns how many commands and calls
-// went. Use it for an undo of many: it merges the rest again once, and not once for each.
-pub fn Macros.take_back_several(edit self, count: Size) -> Size {
-  spec before = (old self).given()
-
-  claim identical(
-    @given(),
-    if (old self).is_playing() { before } else { taken_back(before, count) },
-  )
-  claim result == before.size - @given().size
-  claim @recording?.name == old @recording?.name
-  claim if result == 0 { identical(self, old self) }
-
-  if @is_playing() { return 0 }
-  edit recording = @recording else return 0
-  @history.take_back(edit recording.steps, count, @merge)
 }
 
 // Starts a run, whose events then come from `next`. It takes at most `step_budget` steps. If a
@@ -739,44 +556,6 @@ pub fn Macros.forget_stop(edit self) {
 pub fn position_text(position: [Place]) -> Text { outcome.position_text(position) }
 
 // The claims are written in terms of these definitions.
-
-// Whether the recording has gained just this step, at its end. If there was no recording, or a
-// macro was playing, it has to have gained nothing.
-pub spec fn Macros.has_noted(self, step: Step<Command>, since: Macros<Command>) -> Bool {
-  @was_given(step, since)
-    and if since.recording is some(before) and not since.is_playing() {
-      @recording is some(after)
-        and after.name == before.name
-        and identical(after.steps, before.steps + [step])
-    } else {
-      identical(@recording, since.recording)
-    }
-}
-
-// The same, of what the recording was given.
-pub spec fn Macros.was_given(self, step: Step<Command>, since: Macros<Command>) -> Bool {
-  if since.recording is not none and not since.is_playing() {
-    identical(@given(), since.given() + [step])
-  } else {
-    identical(@given(), since.given())
-  }
-}
-
-// All that the recording was given and that wasn't taken back, in order, with nothing merged.
-pub spec fn Macros.given(self) -> [Step<Command>] { @history.given }
-
-// Whether the recording's steps are just what it was given, merged.
-pub spec fn Macros.is_faithful(self) -> Bool {
-  @history.explains(@recording?.steps else [], @merge)
-}
-
-// Whether playing this macro could reach steps that saving the recording would replace.
-pub spec fn Macros.leads_to_replaced_steps(self, name: Str) -> Bool {
-  @recording is some(recording)
-    and @steps_of(recording.name) is some(replaced)
-    and replaced.size > 0
-    and has_chain(@library, name, recording.name)
-}
 
 // Whether the run, if there is one, has no steps left to take. Its closing marker may still be due.
 pub spec fn Macros.has_stopped(self) -> Bool { @run is not some(run) or run.has_stopped() }
