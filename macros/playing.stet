@@ -1,0 +1,376 @@
+// Playing a macro: starting a run, taking its events and answering them.
+part of macros
+
+// Enough for a short macro on each line of a long file, and soon reached by an endless one.
+pub const default_step_budget = 100_000
+
+// Starts a run, whose events then come from `next`. It takes at most `step_budget` steps. If a
+// macro is being recorded, it gets one call to this one. That's refused if the call leads to steps
+// that saving the recording would replace.
+pub fn Macros.play(
+  edit self,
+  name: Str,
+  repeat: Repeat = :times(1),
+  step_budget: Size = default_step_budget,
+) fails Problem {
+  claim if (old self).is_playing() {
+    fails :already_playing
+  } else if (old self).steps_of(name) is none {
+    fails :no_such_macro(missing) and missing == name
+  } else if (old self).leads_to_replaced_steps(name) {
+    fails :would_call_recording(called) and old @recording?.name == called
+  } else {
+    succeeds
+  }
+
+  claim if fails {
+    identical(self, old self)
+  } else {
+    @is_playing() and @commands_left() == step_budget
+  }
+
+  claim if succeeds { @has_noted(:call(name, repeat), since: old self) }
+
+  // All of its passes are ahead of it.
+  claim if succeeds {
+    @is_new_run(step_budget)
+      and @ahead() == @script().passes([], name, repeat, 0)
+      and not @is_taken_up()
+  }
+
+  if @is_playing() { fail :already_playing }
+  if not @library.has(name) { fail :no_such_macro(name) }
+  @check_calls([:call(name, repeat)])
+  @record_step(:call(name, repeat))
+  @run = Playback.new(@library, name, repeat, step_budget)
+  @edited_during_run = Set()
+}
+
+// True from `play` or `take_up` until `next` has returned the run's last event.
+pub fn Macros.is_playing(self) -> Bool { @run is not none }
+
+// True from a prompt until `resume` or `cancel`.
+pub fn Macros.is_paused(self) -> Bool { @run is some(run) and run.is_paused() }
+
+// Returns what to do next, or none if the run is paused or there isn't one. Fails if the last
+// command hasn't been reported.
+pub fn Macros.next(edit self) -> Event<Command>? fails Problem {
+  spec was_open = (old self).is_undo_group_open()
+  spec stop = (old self).script().run_unattended((old self).progress())
+
+  claim fails == (old self).is_report_due()
+  claim if fails { fails :report_due }
+  claim if fails { identical(self, old self) }
+  claim if succeeds and result is some(:command(_)) { @is_report_due() }
+  claim if succeeds {
+    (result is none) == ((old self).is_paused() or not (old self).is_playing())
+  }
+
+  // Each run is one undo group, which holds all of its commands and prompts.
+  claim if succeeds {
+    match result {
+      some(:begin_undo_group) => not was_open and @is_undo_group_open()
+      some(:command(_) | :prompt(_)) => was_open and @is_undo_group_open()
+      some(:end_undo_group(_)) => was_open and not @is_undo_group_open() and not @is_playing()
+      none => identical(self, old self)
+    }
+  }
+
+  // Each command comes out of the budget, and a run that stops early says where.
+  claim if succeeds and result is some(:command(_)) {
+    0 <= @commands_left() < (old self).commands_left()
+  }
+
+  claim if succeeds and result is some(:end_undo_group(outcome)) {
+    outcome.position.is_empty() == (outcome.ending is :finished)
+  }
+
+  claim if (old self).is_paused() { succeeds and result is none }
+  claim if succeeds and result is some(:prompt(_)) { @is_paused() }
+  claim if (old self).has_stopped() {
+    identical(@counters, old @counters) and (fails or result is none | some(:end_undo_group(_)))
+  }
+
+  // The opening marker takes no step.
+  claim if (old self).is_starting() {
+    succeeds
+      and result is some(:begin_undo_group)
+      and identical(@progress(), (old self).progress())
+      and @goes_on_with((old self).ahead())
+  }
+
+  // Calls and counter steps are taken in order, up to the first step that needs the caller. That
+  // one is issued just as it was stored, unless the run has to end first.
+  claim if (old self).is_ready() {
+    succeeds and identical(@progress().counters, stop.counters) and match result {
+      some(:command(command)) => @has_issued(:command(command), stop)
+      some(:prompt(label)) => @has_issued(:prompt(label), stop)
+      some(:end_undo_group(outcome)) => (old self).script().ending_at(stop) == outcome.ending
+        and outcome.position == (stop.ahead.first() else [])
+        and (old self).script().starting_at(outcome.position) == stop.ahead
+      else => false
+    }
+  }
+
+  // A prompt's answer is issued as part of the same step.
+  claim if (old self).input() is some(input) {
+    succeeds
+      and result is some(:command(command))
+      and identical(command, input)
+      and identical(@progress(), (old self).progress())
+      and not @has_stopped()
+  }
+
+  // A run that has ended says how and where.
+  claim if succeeds and (old self).ending() is some(ending) {
+    result is some(:end_undo_group(outcome))
+      and outcome.ending == ending
+      and outcome.position == (old self).position()
+  }
+
+  // A run leaves a stop, unless it has nothing left to do.
+  claim if succeeds and result is some(:end_undo_group(outcome)) {
+    if (old self).is_all_done() {
+      (old self).script().after(outcome.position).is_empty() and @has_left([], since: old self)
+    } else {
+      @has_left((old self).script().starting_at(outcome.position), since: old self)
+    }
+  } else if succeeds and result is some(:begin_undo_group) and (old self).is_taken_up() {
+    @stop_position() is none
+  } else {
+    identical(@stop, old @stop)
+  }
+
+  // The person is told of just the place that they'd go on from, or skip.
+  claim if succeeds and result is some(:end_undo_group(outcome)) and @last_run_left_stop {
+    @stop_position() == outcome.position
+  }
+
+  claim (succeeds and result is some(:end_undo_group(_)))
+    or @last_run_left_stop == old @last_run_left_stop
+  claim if succeeds { not @is_all_done() }
+
+  edit run = try @run
+  event = run.next(edit @counters)
+  if event is some(:begin_undo_group) and run.is_taken_up { @stop = none }
+  if run.is_over() {
+    @last_run_left_stop = not run.position.is_empty()
+    if @last_run_left_stop {
+      @stop = Stop {
+        position: run.position,
+        edited: @edited_during_run,
+        library: proof_only(run.script().library),
+      }
+    }
+
+    @run = none
+  }
+
+  event
+}
+
+// Says whether the command that `next` last returned worked. Each command needs one report.
+pub fn Macros.report(edit self, succeeded: Bool) fails Problem {
+  spec before = (old self).position()
+
+  claim succeeds == (old self).is_report_due()
+  claim if fails { fails :no_report_due }
+  claim if fails { identical(self, old self) }
+
+  // A failure that no repetition is waiting for stops the run, right where it is.
+  claim if succeeds and not succeeded and before.all(place => place.repeat is not :until_failure) {
+    @has_stopped() and @position() == before
+  }
+
+  // Any other failure leaves the innermost repetition that's waiting for one.
+  claim if succeeds and not succeeded and not @has_stopped() {
+    every depth, place in before {
+      if place.repeat is :until_failure
+          and before[depth + 1..].all(inner => inner.repeat is not :until_failure) {
+        @position().size <= depth
+      }
+    }
+  }
+
+  // A success crosses off that one step.
+  claim if succeeds and (old self).ending() is none and succeeded {
+    @goes_on_with((old self).ahead()[1..])
+  }
+
+  // After a failure that a call was waiting for, the run goes on as if that call had finished.
+  claim if succeeds and (old self).ending() is none and not succeeded {
+    match before.find_last_where(place => place.repeat is :until_failure) {
+      none => @stops_as(:failed, before)
+      some(0) => @stops_as(:repeated_until_failure, before)
+      some(depth) => @goes_on_with(@script().after(before[..depth]))
+    }
+  }
+
+  // A report doesn't undo a cancellation, but a success still moves on to the next step, if any.
+  spec rest = (old self).script().after(before)
+  claim if succeeds and (old self).ending() is some(ending) {
+    if succeeded and not rest.is_empty() {
+      @stops_as(ending, rest[0]) and @ahead() == rest
+    } else {
+      @stops_as(ending, before)
+    }
+  }
+
+  claim if succeeds {
+    @is_all_done() == (succeeded and (old self).ending() is not none and rest.is_empty())
+  }
+
+  edit run = @run else fail :no_report_due
+  run.report(succeeded)
+}
+
+// Goes on from a prompt. If there's input, `next` returns it as the command for that step.
+pub fn Macros.resume(edit self, take input: Command? = none) fails Problem {
+  claim succeeds == (old self).is_paused()
+  claim if fails { fails :not_paused }
+  claim if fails { identical(self, old self) }
+  claim if succeeds and old input is none { @goes_on_with((old self).ahead()[1..]) }
+  claim if succeeds and old input is not none {
+    identical(@input(), old input) and @position() == (old self).position()
+  }
+
+  edit run = @run else fail :not_paused
+  run.resume(input)
+}
+
+// Stops the run, if there is one. A command that's under way still needs its report, and `next`
+// then gives only the marker that closes the undo group, if one was opened. If none was, the run's
+// call is removed from the recording.
+pub fn Macros.cancel(edit self) {
+  claim @has_stopped()
+  claim @is_report_due() == (old self).is_report_due()
+  claim if (old self).has_stopped() {
+    identical(self, old self)
+  } else if (old self).is_starting() {
+    not @is_playing()
+  } else {
+    @ending() == :canceled and @position() == (old self).position()
+  }
+
+  // A run stays in the recording only if it has opened its undo group.
+  claim if (old self).is_starting() and old @recording is some(before) {
+    @recording?.name == before.name
+      and identical(@given(), (old self).given()[..(old self).given().size - 1])
+  } else {
+    identical(@recording, old @recording) and identical(@given(), (old self).given())
+  }
+
+  edit run = @run else return
+  run.cancel()
+  if run.is_over() {
+    @run = none
+
+    // No recording can start or grow during a run, so if there is one, it ends with this call.
+    _ = @take_back()
+  }
+}
+
+// The step that's being carried out, or else the one that comes next. Once a run has stopped early
+// and no report is due, it's the outcome's position, until the closing marker is taken. Otherwise
+// it's empty.
+pub fn Macros.position(self) -> [Place] {
+  if @run is some(run) { run.position } else { [] }
+}
+
+// Words a position for a status line.
+pub fn position_text(position: [Place]) -> Text { outcome.position_text(position) }
+
+// The rest is only for the claims.
+
+// Whether the run, if there is one, has no steps left to take. Its closing marker may still be due.
+pub spec fn Macros.has_stopped(self) -> Bool { @run is not some(run) or run.has_stopped() }
+
+pub spec fn Macros.is_report_due(self) -> Bool { @run is some(run) and run.is_report_due() }
+
+pub spec fn Macros.is_undo_group_open(self) -> Bool {
+  claim if result { @is_playing() }
+
+  @run is some(run) and run.is_undo_group_open()
+}
+
+// The most commands that the run can still issue.
+pub spec fn Macros.commands_left(self) -> Int {
+  if @run is some(run) { run.commands_left() } else { 0 }
+}
+
+pub spec fn Macros.script(self) -> Script<Command> {
+  if @run is some(run) { run.script() } else { @current_script() }
+}
+
+// The script that a run would get if it began now.
+pub spec fn Macros.current_script(self) -> Script<Command> { Script { library: @library } }
+
+// The current step and all those that would follow it if nothing failed, as script.stet writes them
+// out.
+pub spec fn Macros.ahead(self) -> [[Place]] {
+  claim @position() == (result.first() else [])
+
+  if @run is some(run) { run.ahead() } else { [] }
+}
+
+pub spec fn Macros.step_budget(self) -> Size { @run?.step_budget else 0 }
+
+pub spec fn Macros.steps_left(self) -> Int {
+  if @run is some(run) { run.steps_left() } else { 0 }
+}
+
+// The answer to a prompt, until it's been issued.
+pub spec fn Macros.input(self) -> Command? { (try @run).input() }
+
+// How the run ended, until its closing marker has been taken.
+pub spec fn Macros.ending(self) -> Ending? { (try @run).ending() }
+
+pub spec fn Macros.is_starting(self) -> Bool { @is_playing() and not @is_undo_group_open() }
+
+// Whether the run is free to take its current step.
+pub spec fn Macros.is_ready(self) -> Bool {
+  @is_undo_group_open()
+    and not (@has_stopped() or @is_paused() or @is_report_due())
+    and @input() is none
+}
+
+// Whether just these steps are left. If there are none, the run has to have finished.
+pub spec fn Macros.goes_on_with(self, rest: [[Place]]) -> Bool {
+  @ahead() == rest and if rest.is_empty() { @stops_as(:finished, []) } else { @is_ready() }
+}
+
+// Whether all that's left is the closing marker, with this outcome.
+pub spec fn Macros.stops_as(self, ending: Ending, position: [Place]) -> Bool {
+  @ending() == ending and @position() == position and not @is_report_due()
+}
+
+pub spec fn Macros.progress(self) -> Progress {
+  claim every name: Text { @counter(name) == (result.counters.get(name) else 0) }
+
+  Progress {
+    ahead: @ahead(),
+    step_budget: @step_budget(),
+    steps_left: @steps_left(),
+    counters: @counters.all(),
+  }
+}
+
+// Whether this is the step at the top of `stop`, and it's now under way and has been paid for.
+pub spec fn Macros.has_issued(self, step: Step<Command>, stop: Progress) -> Bool {
+  @ahead() == stop.ahead
+    and identical(@script().step_at(@position()), some(step))
+    and @steps_left() == stop.steps_left - 1
+    and not @has_stopped()
+}
+
+// Whether a run is about to begin, with the macros as they are now and all of this budget.
+pub spec fn Macros.is_new_run(self, step_budget: Size) -> Bool {
+  @is_starting()
+    and identical(@script(), @current_script())
+    and @step_budget() == step_budget
+    and @steps_left() == step_budget
+    and @edited_during_run.is_empty()
+}
+
+// Whether the run was canceled during its last command, which has since worked.
+pub spec fn Macros.is_all_done(self) -> Bool { @run is some(run) and run.is_all_done }
