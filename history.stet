@@ -42,7 +42,7 @@ pub fn History.add(
 // Removes this many of the latest commands and calls, or all if there are fewer, and returns how
 // many. It goes back to before the step that has the earliest of them, and adds all the rest again.
 // That's the slow part, so it's done just once.
-pub fn History.take_back(
+pub fn History.take_back_several(
   edit self,
   edit steps: List<Step<Command>>,
   count: Size,

@@ -178,9 +178,9 @@ pub type Macros<Command: Owned + Copy> {
     if (old self).is_playing() { identical(@recording, old @recording) }
   }
 
-  // A run that has stopped stays stopped.
+  // A run that has ended stays ended.
   claim every pub method except [play, take_up] {
-    if (old self).has_stopped() { @has_stopped() }
+    if (old self).has_ended() { @has_ended() }
   }
 
   // A run that's paused stays where it is.

@@ -100,7 +100,7 @@ pub fn Playback.is_over(self) -> Bool { @phase is :over }
 pub fn Playback.is_paused(self) -> Bool { @phase is :paused }
 
 pub fn Playback.next(edit self, edit counters: Counters) -> Event<Command>? fails Problem {
-  spec stop = @script().run_unattended(@progress(counters))
+  spec reached = @script().run_unattended(@progress(counters))
 
   loop {
     decreases (@step_budget - @steps_taken, if @phase is :ready { 1 } else { 0 })
@@ -110,7 +110,7 @@ pub fn Playback.next(edit self, edit counters: Counters) -> Event<Command>? fail
       identical(self, old self) and identical(counters, old counters)
     }
 
-    invariant if old @phase is :ready { @is_bound_for(stop, counters) }
+    invariant if old @phase is :ready { @is_bound_for(reached, counters) }
 
     match @phase {
       :starting => {
@@ -325,7 +325,7 @@ fn has_another_pass(place: Place) -> Bool {
   }
 }
 
-pub spec fn Playback.has_stopped(self) -> Bool { @phase is :canceling | :closing(_) | :over }
+pub spec fn Playback.has_ended(self) -> Bool { @phase is :canceling | :closing(_) | :over }
 
 pub spec fn Playback.is_report_due(self) -> Bool { @phase is :awaiting_report | :canceling }
 
@@ -366,13 +366,13 @@ pub spec fn Playback.progress(self, counters: Counters) -> Progress {
   }
 }
 
-// Whether the run will get to this stop by itself, or has already ended there.
-spec fn Playback.is_bound_for(self, stop: Progress, counters: Counters) -> Bool {
+// Whether the run will get this far by itself, or has already ended there.
+spec fn Playback.is_bound_for(self, reached: Progress, counters: Counters) -> Bool {
   if @phase is :closing(ending) {
-    identical(counters.all(), stop.counters)
-      and @ahead() == stop.ahead
-      and @script().ending_at(stop) == ending
+    identical(counters.all(), reached.counters)
+      and @ahead() == reached.ahead
+      and @script().ending_at(reached) == ending
   } else {
-    identical(@script().run_unattended(@progress(counters)), stop)
+    identical(@script().run_unattended(@progress(counters)), reached)
   }
 }

@@ -153,7 +153,7 @@ fn take_event(edit macros: Macros<Int>) -> Int? {
       + commands_at(script, not_issued(macros))
 
   spec before = macros
-  spec stop = script.run_unattended(macros.progress())
+  spec reached = script.run_unattended(macros.progress())
   proof unattended_steps_are_no_commands(script, macros.progress())
   event = macros.next() catch _ { none }
   prove if not before.is_ready() {
@@ -161,8 +161,11 @@ fn take_event(edit macros: Macros<Int>) -> Int? {
   }
 
   prove if before.is_ready() { not_issued(before) == before.ahead() }
-  prove if before.is_ready() and event is not some(:command(_)) { not_issued(macros) == stop.ahead }
-  prove if event is some(:command(_)) { not_issued(macros) == stop.ahead[1..] }
+  prove if before.is_ready() and event is not some(:command(_)) {
+    not_issued(macros) == reached.ahead
+  }
+
+  prove if event is some(:command(_)) { not_issued(macros) == reached.ahead[1..] }
   if event is some(:command(command)) { command } else { none }
 }
 

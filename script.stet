@@ -135,9 +135,9 @@ pub spec fn Script.take_unattended(self, now: Progress) -> Progress? {
 }
 
 // How a run has to end when `run_unattended` can go no further, or none if it needs the caller.
-pub spec fn Script.ending_at(self, stop: Progress) -> Ending? {
-  position = stop.ahead.first() else return :finished
-  if stop.steps_left <= 0 { return :out_of_steps(stop.step_budget) }
+pub spec fn Script.ending_at(self, reached: Progress) -> Ending? {
+  position = reached.ahead.first() else return :finished
+  if reached.steps_left <= 0 { return :out_of_steps(reached.step_budget) }
   match @step_at(position) {
     some(:call(name, _)) => :missing_macro(name)
     some(:add_to_counter(name, _)) => :counter_overflow(name)

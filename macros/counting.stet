@@ -11,7 +11,7 @@ pub fn Macros.set_counter(edit self, name: Str, value: Int) {
     other == name or @counter(other) == (old self).counter(other)
   }
 
-  claim @has_noted(:set_counter(name, value), since: old self)
+  claim @has_recorded(:set_counter(name, value), since: old self)
 
   @counters.set(name, value)
   @record_step(:set_counter(name, value))
@@ -28,7 +28,9 @@ pub fn Macros.add_to_counter(edit self, name: Str, amount: Int) fails Problem {
     other == name or @counter(other) == (old self).counter(other)
   }
 
-  claim if succeeds { @has_noted(:add_to_counter(name, amount), since: old self) }
+  claim if succeeds {
+    @has_recorded(:add_to_counter(name, amount), since: old self)
+  }
 
   @counters.add(name, amount) catch _ { fail :counter_overflow(name) }
   @record_step(:add_to_counter(name, amount))

@@ -29,7 +29,7 @@ pub fn Macros.play(
     @is_playing() and @commands_left() == step_budget
   }
 
-  claim if succeeds { @has_noted(:call(name, repeat), since: old self) }
+  claim if succeeds { @has_recorded(:call(name, repeat), since: old self) }
 
   // All of its passes are ahead of it.
   claim if succeeds {
@@ -40,7 +40,7 @@ pub fn Macros.play(
 
   if @is_playing() { fail :already_playing }
   if not @library.has(name) { fail :no_such_macro(name) }
-  @check_calls([:call(name, repeat)])
+  @protect_replaced_steps([:call(name, repeat)])
   @record_step(:call(name, repeat))
   @run = Playback.new(@library, name, repeat, step_budget)
   @edited_during_run = Set()
@@ -56,7 +56,7 @@ pub fn Macros.is_paused(self) -> Bool { @run is some(run) and run.is_paused() }
 // command hasn't been reported.
 pub fn Macros.next(edit self) -> Event<Command>? fails Problem {
   spec was_open = (old self).is_undo_group_open()
-  spec stop = (old self).script().run_unattended((old self).progress())
+  spec reached = (old self).script().run_unattended((old self).progress())
 
   claim fails == (old self).is_report_due()
   claim if fails { fails :report_due }
@@ -87,7 +87,7 @@ pub fn Macros.next(edit self) -> Event<Command>? fails Problem {
 
   claim if (old self).is_paused() { succeeds and result is none }
   claim if succeeds and result is some(:prompt(_)) { @is_paused() }
-  claim if (old self).has_stopped() {
+  claim if (old self).has_ended() {
     identical(@counters, old @counters) and (fails or result is none | some(:end_undo_group(_)))
   }
 
@@ -102,12 +102,12 @@ pub fn Macros.next(edit self) -> Event<Command>? fails Problem {
   // Calls and counter steps are taken in order, up to the first step that needs the caller. That
   // one is issued just as it was stored, unless the run has to end first.
   claim if (old self).is_ready() {
-    succeeds and identical(@progress().counters, stop.counters) and match result {
-      some(:command(command)) => @has_issued(:command(command), stop)
-      some(:prompt(label)) => @has_issued(:prompt(label), stop)
-      some(:end_undo_group(outcome)) => (old self).script().ending_at(stop) == outcome.ending
-        and outcome.position == (stop.ahead.first() else [])
-        and (old self).script().starting_at(outcome.position) == stop.ahead
+    succeeds and identical(@progress().counters, reached.counters) and match result {
+      some(:command(command)) => @has_issued(:command(command), reached)
+      some(:prompt(label)) => @has_issued(:prompt(label), reached)
+      some(:end_undo_group(outcome)) => (old self).script().ending_at(reached) == outcome.ending
+        and outcome.position == (reached.ahead.first() else [])
+        and (old self).script().starting_at(outcome.position) == reached.ahead
       else => false
     }
   }
@@ -118,7 +118,7 @@ pub fn Macros.next(edit self) -> Event<Command>? fails Problem {
       and result is some(:command(command))
       and identical(command, input)
       and identical(@progress(), (old self).progress())
-      and not @has_stopped()
+      and not @has_ended()
   }
 
   // A run that has ended says how and where.
@@ -179,11 +179,11 @@ pub fn Macros.report(edit self, succeeded: Bool) fails Problem {
 
   // A failure that no repetition is waiting for stops the run, right where it is.
   claim if succeeds and not succeeded and before.all(place => place.repeat is not :until_failure) {
-    @has_stopped() and @position() == before
+    @has_ended() and @position() == before
   }
 
   // Any other failure leaves the innermost repetition that's waiting for one.
-  claim if succeeds and not succeeded and not @has_stopped() {
+  claim if succeeds and not succeeded and not @has_ended() {
     every depth, place in before {
       if place.repeat is :until_failure
           and before[depth + 1..].all(inner => inner.repeat is not :until_failure) {
@@ -200,8 +200,8 @@ pub fn Macros.report(edit self, succeeded: Bool) fails Problem {
   // After a failure that a call was waiting for, the run goes on as if that call had finished.
   claim if succeeds and (old self).ending() is none and not succeeded {
     match before.find_last_where(place => place.repeat is :until_failure) {
-      none => @stops_as(:failed, before)
-      some(0) => @stops_as(:repeated_until_failure, before)
+      none => @ends_as(:failed, before)
+      some(0) => @ends_as(:repeated_until_failure, before)
       some(depth) => @goes_on_with(@script().after(before[..depth]))
     }
   }
@@ -210,9 +210,9 @@ pub fn Macros.report(edit self, succeeded: Bool) fails Problem {
   spec rest = (old self).script().after(before)
   claim if succeeds and (old self).ending() is some(ending) {
     if succeeded and not rest.is_empty() {
-      @stops_as(ending, rest[0]) and @ahead() == rest
+      @ends_as(ending, rest[0]) and @ahead() == rest
     } else {
-      @stops_as(ending, before)
+      @ends_as(ending, before)
     }
   }
 
@@ -242,9 +242,9 @@ pub fn Macros.resume(edit self, take input: Command? = none) fails Problem {
 // then gives only the marker that closes the undo group, if one was opened. If none was, the run's
 // call is removed from the recording.
 pub fn Macros.cancel(edit self) {
-  claim @has_stopped()
+  claim @has_ended()
   claim @is_report_due() == (old self).is_report_due()
-  claim if (old self).has_stopped() {
+  claim if (old self).has_ended() {
     identical(self, old self)
   } else if (old self).is_starting() {
     not @is_playing()
@@ -283,7 +283,7 @@ pub fn position_text(position: [Place]) -> Text { outcome.position_text(position
 // The rest is only for the claims.
 
 // Whether the run, if there is one, has no steps left to take. Its closing marker may still be due.
-pub spec fn Macros.has_stopped(self) -> Bool { @run is not some(run) or run.has_stopped() }
+pub spec fn Macros.has_ended(self) -> Bool { @run is not some(run) or run.has_ended() }
 
 pub spec fn Macros.is_report_due(self) -> Bool { @run is some(run) and run.is_report_due() }
 
@@ -330,17 +330,17 @@ pub spec fn Macros.is_starting(self) -> Bool { @is_playing() and not @is_undo_gr
 // Whether the run is free to take its current step.
 pub spec fn Macros.is_ready(self) -> Bool {
   @is_undo_group_open()
-    and not (@has_stopped() or @is_paused() or @is_report_due())
+    and not (@has_ended() or @is_paused() or @is_report_due())
     and @input() is none
 }
 
 // Whether just these steps are left. If there are none, the run has to have finished.
 pub spec fn Macros.goes_on_with(self, rest: [[Place]]) -> Bool {
-  @ahead() == rest and if rest.is_empty() { @stops_as(:finished, []) } else { @is_ready() }
+  @ahead() == rest and if rest.is_empty() { @ends_as(:finished, []) } else { @is_ready() }
 }
 
 // Whether all that's left is the closing marker, with this outcome.
-pub spec fn Macros.stops_as(self, ending: Ending, position: [Place]) -> Bool {
+pub spec fn Macros.ends_as(self, ending: Ending, position: [Place]) -> Bool {
   @ending() == ending and @position() == position and not @is_report_due()
 }
 
@@ -355,12 +355,12 @@ pub spec fn Macros.progress(self) -> Progress {
   }
 }
 
-// Whether this is the step at the top of `stop`, and it's now under way and has been paid for.
-pub spec fn Macros.has_issued(self, step: Step<Command>, stop: Progress) -> Bool {
-  @ahead() == stop.ahead
+// Whether this is the step at the top of `reached`, and it's now under way and has been paid for.
+pub spec fn Macros.has_issued(self, step: Step<Command>, reached: Progress) -> Bool {
+  @ahead() == reached.ahead
     and identical(@script().step_at(@position()), some(step))
-    and @steps_left() == stop.steps_left - 1
-    and not @has_stopped()
+    and @steps_left() == reached.steps_left - 1
+    and not @has_ended()
 }
 
 // Whether a run is about to begin, with the macros as they are now and all of this budget.

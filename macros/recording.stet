@@ -57,7 +57,7 @@ pub fn Macros.stop_recording(edit self) fails Problem {
   }
 
   // An edit or a rename may have changed where its calls lead since they were played.
-  if @recording is some(recording) { @check_calls(recording.steps) }
+  if @recording is some(recording) { @protect_replaced_steps(recording.steps) }
 
   Recording { name, steps } = @recording.take() else fail :not_recording
   @history = History.new()
@@ -67,7 +67,7 @@ pub fn Macros.stop_recording(edit self) fails Problem {
 }
 
 // Refuses steps that lead to the macro that's being recorded, if it has steps to lose.
-fn Macros.check_calls(self, steps: [Step<Command>]) fails Problem {
+fn Macros.protect_replaced_steps(self, steps: [Step<Command>]) fails Problem {
   if @recording is some(recording)
       and @has_steps(recording.name)
       and leads_to(@library, steps, recording.name) {
@@ -95,7 +95,7 @@ pub fn Macros.record(edit self, take command: Command) {
       and after.name == before.name
       and identical(after.steps, before.steps[..before.steps.size - 1] + [Step.command(merged)])
   } else {
-    @has_noted(:command(old command), since: old self)
+    @has_recorded(:command(old command), since: old self)
   }
 
   claim @was_given(:command(old command), since: old self)
@@ -106,7 +106,7 @@ pub fn Macros.record(edit self, take command: Command) {
 // Marks a place where playback will pause for input. Whatever is typed for it now shouldn't be
 // passed to `record`, or it will be repeated as well.
 pub fn Macros.record_prompt(edit self, label: Str) {
-  claim @has_noted(:prompt(label), since: old self)
+  claim @has_recorded(:prompt(label), since: old self)
 
   @record_step(:prompt(label))
 }
@@ -148,14 +148,14 @@ pub fn Macros.take_back_several(edit self, count: Size) -> Size {
 
   if @is_playing() { return 0 }
   edit recording = @recording else return 0
-  @history.take_back(edit recording.steps, count, @merge)
+  @history.take_back_several(edit recording.steps, count, @merge)
 }
 
 // The rest is only for the claims.
 
 // Whether the recording has gained just this step, at its end. If there was no recording, or a
 // macro was playing, it has to have gained nothing.
-pub spec fn Macros.has_noted(self, step: Step<Command>, since: Macros<Command>) -> Bool {
+pub spec fn Macros.has_recorded(self, step: Step<Command>, since: Macros<Command>) -> Bool {
   @was_given(step, since)
     and if since.recording is some(before) and not since.is_playing() {
       @recording is some(after)
