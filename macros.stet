@@ -45,9 +45,6 @@ pub type Macros<Command: Owned + Copy> {
   // Whether the latest closing marker left a stop. The outcome doesn't say, for a canceled run.
   pub readonly last_run_left_stop: Bool = false,
 }
-  // A run is dropped when it's over. It shares the library, which the next edit would have to copy.
-  claim @run is not some(run) or not run.is_over()
-
   claim @history.step_count() == (@recording?.steps.size else 0)
 
   // A recording holds just what it was given and wasn't taken back, in order.
@@ -70,7 +67,7 @@ pub type Macros<Command: Owned + Copy> {
   ] { identical(@given(), (old self).given()) }
 
   // Until a run begins, its call is the last thing that a recording was given.
-  claim if @recording is not none and @run is some(run) and not run.is_undo_group_open() {
+  claim if @recording is not none and @run is some(run) and not run.has_begun() {
     @history.given.last() is some(:call(_, _))
   }
 
@@ -143,7 +140,9 @@ pub type Macros<Command: Owned + Copy> {
     take_up,
   ] { identical(@edited_during_run, old @edited_during_run) }
 
-  claim every pub method except [next, report] { @is_all_done() == (old self).is_all_done() }
+  claim every pub method except [next, report] {
+    @is_canceled_too_late() == (old self).is_canceled_too_late()
+  }
   claim every pub method { identical(@merge, old @merge) }
   claim every pub method except [
     start_recording,

@@ -20,35 +20,31 @@ type Phase<Command: Owned> =
   | paused
   | answered(Command)
   | awaiting_report
-  | canceling        // The run was canceled, but its last command is still under way.
-  | closing(Ending)  // Only the closing marker is left.
-  | over
+  | canceling          // The run was canceled, but a command is still under way.
+  | closing(Ending)    // Only the closing marker is left.
+  | canceled_too_late  // As `closing`, but that command worked and no step follows it.
 
 pub type Playback<Command: Owned + Copy> {
   // The macros as they were when the run began, so that an edit can't move a step from under it.
   library: Frozen<Library<Command>>,
-  // Once the run is over, this is where it could be taken up, or is empty if it leaves no stop.
+  // The current step. It's empty if the run has none to take, or has finished.
   pub readonly position: List<Place>,
   phase: Phase<Command>,
   pub readonly step_budget: Size,
   steps_taken: Size = 0,
   pub readonly is_taken_up: Bool = false,
-  // The run was canceled during its last command, which then worked, so it leaves no stop.
-  pub readonly is_all_done: Bool = false,
 }
   claim @steps_taken <= @step_budget
   claim every place in @position { @library.has(place.macro_name) }
 
   // A run that's under way is always at some step, and one that stops early says which.
   claim match @phase {
-    :starting | :over => true
+    :starting => true
     :closing(:finished) => @position.is_empty()
     else => not @position.is_empty()
   }
 
-  claim if @is_all_done {
-    @phase is :closing(:canceled) and @script().after(@position).is_empty()
-  }
+  claim if @phase is :canceled_too_late { @script().after(@position).is_empty() }
 
   // A run only waits for the caller at a command or a prompt.
   claim if @phase is :paused | :answered(_) | :awaiting_report {
@@ -95,10 +91,14 @@ pub fn Playback.take_up(
   run
 }
 
-pub fn Playback.is_over(self) -> Bool { @phase is :over }
+pub fn Playback.has_begun(self) -> Bool { @phase is not :starting }
 
 pub fn Playback.is_paused(self) -> Bool { @phase is :paused }
 
+// Whether a run that has ended can be taken up from its position.
+pub fn Playback.leaves_stop(self) -> Bool { @phase is :closing(ending) and ending is not :finished }
+
+// The closing marker is the last event, so the run should be dropped once it has given that.
 pub fn Playback.next(edit self, edit counters: Counters) -> Event<Command>? fails Problem {
   spec reached = @script().run_unattended(@progress(counters))
 
@@ -124,13 +124,10 @@ pub fn Playback.next(edit self, edit counters: Counters) -> Event<Command>? fail
         return event
       }
       :awaiting_report | :canceling => fail :report_due
-      :closing(ending) => {
-        outcome = Outcome { ending, position: @position }
-        if replace(edit @is_all_done, false) { @position.clear() }
-        @phase = :over
-        return :end_undo_group(outcome)
-      }
-      :paused | :over => return none
+      :closing(ending) => return :end_undo_group(Outcome { ending, position: @position })
+      :canceled_too_late =>
+        return :end_undo_group(Outcome { ending: :canceled, position: @position })
+      :paused => return none
     }
   }
 }
@@ -232,13 +229,24 @@ pub fn Playback.report(edit self, succeeded: Bool) fails Problem {
 fn Playback.cancel_after_step(edit self) {
   proved require @phase is :canceling
 
-  done = copy @position
-  @advance()
-  @phase = :closing(:canceled)
-  if @position.is_empty() {
-    @position = done
-    @is_all_done = true
+  if @has_next_step() {
+    @advance()
+    @phase = :closing(:canceled)
+  } else {
+    @phase = :canceled_too_late
   }
+}
+
+fn Playback.has_next_step(self) -> Bool {
+  claim result == not @script().after(@position).is_empty()
+
+  for depth, place in reverse @position {
+    invariant @script().after(@position[..depth]) == @script().after(@position)
+
+    if place.step + 1 < @library[place.macro_name].size or has_another_pass(place) { return true }
+  }
+
+  false
 }
 
 pub fn Playback.resume(edit self, take input: Command?) fails Problem {
@@ -246,17 +254,15 @@ pub fn Playback.resume(edit self, take input: Command?) fails Problem {
   if input is some(command) { @phase = :answered(command) } else { @advance() }
 }
 
+// A run that hasn't begun has no undo group to close, so it should just be dropped.
 pub fn Playback.cancel(edit self) {
+  proved require @has_begun()
+
   match @phase {
-    // No undo group was opened, so there's none to close.
-    :starting => {
-      @position.clear()
-      @phase = :over
-    }
     :ready | :paused | :answered(_) => @phase = :closing(:canceled)
     // The group stays open until the report, so that what the command does is inside it.
     :awaiting_report => @phase = :canceling
-    :canceling | :closing(_) | :over => {}
+    :starting | :canceling | :closing(_) | :canceled_too_late => {}
   }
 }
 
@@ -290,7 +296,7 @@ fn Playback.skip_pass(edit self) {
 
 // Moves on from the current step, which is done, and leaves each macro that has nothing left.
 fn Playback.advance(edit self) {
-  proved require not @position.is_empty() and not @is_all_done
+  proved require not @position.is_empty()
 
   claim @ahead() == (old self).script().after(old @position)
   claim if @position.is_empty() { @phase is :closing(:finished) } else { @phase is :ready }
@@ -325,11 +331,13 @@ fn has_another_pass(place: Place) -> Bool {
   }
 }
 
-pub spec fn Playback.has_ended(self) -> Bool { @phase is :canceling | :closing(_) | :over }
+pub spec fn Playback.has_ended(self) -> Bool {
+  @phase is :canceling | :closing(_) | :canceled_too_late
+}
 
 pub spec fn Playback.is_report_due(self) -> Bool { @phase is :awaiting_report | :canceling }
 
-pub spec fn Playback.is_undo_group_open(self) -> Bool { @phase is not (:starting | :over) }
+pub spec fn Playback.is_canceled_too_late(self) -> Bool { @phase is :canceled_too_late }
 
 // A prompt's input was paid for with the prompt.
 pub spec fn Playback.commands_left(self) -> Int {
@@ -351,7 +359,7 @@ pub spec fn Playback.input(self) -> Command? {
 
 pub spec fn Playback.ending(self) -> Ending? {
   match @phase {
-    :canceling => :canceled
+    :canceling | :canceled_too_late => :canceled
     :closing(ending) => ending
     else => none
   }

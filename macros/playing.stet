@@ -130,7 +130,7 @@ pub fn Macros.next(edit self) -> Event<Command>? fails Problem {
 
   // A run leaves a stop, unless it has nothing left to do.
   claim if succeeds and result is some(:end_undo_group(outcome)) {
-    if (old self).is_all_done() {
+    if (old self).is_canceled_too_late() {
       (old self).script().after(outcome.position).is_empty() and @has_left([], since: old self)
     } else {
       @has_left((old self).script().starting_at(outcome.position), since: old self)
@@ -148,13 +148,13 @@ pub fn Macros.next(edit self) -> Event<Command>? fails Problem {
 
   claim (succeeds and result is some(:end_undo_group(_)))
     or @last_run_left_stop == old @last_run_left_stop
-  claim if succeeds { not @is_all_done() }
+  claim if succeeds { not @is_canceled_too_late() }
 
   edit run = try @run
   event = run.next(edit @counters)
   if event is some(:begin_undo_group) and run.is_taken_up { @stop = none }
-  if run.is_over() {
-    @last_run_left_stop = not run.position.is_empty()
+  if event is some(:end_undo_group(_)) {
+    @last_run_left_stop = run.leaves_stop()
     if @last_run_left_stop {
       @stop = Stop {
         position: run.position,
@@ -217,7 +217,7 @@ pub fn Macros.report(edit self, succeeded: Bool) fails Problem {
   }
 
   claim if succeeds {
-    @is_all_done() == (succeeded and (old self).ending() is not none and rest.is_empty())
+    @is_canceled_too_late() == (succeeded and (old self).ending() is not none and rest.is_empty())
   }
 
   edit run = @run else fail :no_report_due
@@ -261,8 +261,9 @@ pub fn Macros.cancel(edit self) {
   }
 
   edit run = @run else return
-  run.cancel()
-  if run.is_over() {
+  if run.has_begun() {
+    run.cancel()
+  } else {
     @run = none
 
     // No recording can start or grow during a run, so if there is one, it ends with this call.
@@ -290,7 +291,7 @@ pub spec fn Macros.is_report_due(self) -> Bool { @run is some(run) and run.is_re
 pub spec fn Macros.is_undo_group_open(self) -> Bool {
   claim if result { @is_playing() }
 
-  @run is some(run) and run.is_undo_group_open()
+  @run is some(run) and run.has_begun()
 }
 
 // The most commands that the run can still issue.
@@ -373,4 +374,6 @@ pub spec fn Macros.is_new_run(self, step_budget: Size) -> Bool {
 }
 
 // Whether the run was canceled during its last command, which has since worked.
-pub spec fn Macros.is_all_done(self) -> Bool { @run is some(run) and run.is_all_done }
+pub spec fn Macros.is_canceled_too_late(self) -> Bool {
+  @run is some(run) and run.is_canceled_too_late()
+}

@@ -76,7 +76,7 @@ proof fn steps_hold(script: Script<Int>, callers: [Place], place: Place, step: I
 spec fn not_issued(macros: Macros<Int>) -> [[Place]] {
   if not macros.is_playing() {
     macros.script().starting_at(macros.stop_position() else [])
-  } else if macros.is_report_due() or macros.is_all_done() {
+  } else if macros.is_report_due() or macros.is_canceled_too_late() {
     macros.script().after(macros.position())
   } else {
     macros.ahead()
