@@ -10,6 +10,7 @@ must terminate
 
 import ./calls { calls, has_chain, has_chain_from, leads_to, own_steps_add_no_chain }
 import ./counters { Counters }
+import ./edits { have_gained }
 import ./history { History, taken_back }
 import ./outcome
 import ./playback { Playback }
@@ -40,7 +41,6 @@ pub type Macros<Command: Owned + Copy> {
   pub readonly recording: Recording<Command>? = none,
   history: History<Command> = History.new(),
   run: Playback<Command>? = none,
-  edited_during_run: Set<Text> = Set(),  // The names, for the stop that the run may leave.
   stop: Stop<Command>? = none,
   // Whether the latest closing marker left a stop. The outcome doesn't say, for a canceled run.
   pub readonly last_run_left_stop: Bool = false,
@@ -74,14 +74,12 @@ pub type Macros<Command: Owned + Copy> {
   // A stop is inside the macros that its run began with.
   claim if @stop is some(stop) {
     not stop.position.is_empty()
-      and every place in stop.position { stop.library.has(place.macro_name) }
+      and every place in stop.position { stop.edits.original.has(place.macro_name) }
   }
 
   // No change to a macro goes unnoticed by the stop, or by a run that may leave one.
-  claim if @stop is some(stop) { differ_only_in(stop.edited, stop.library, @library) }
-  claim if @run is some(run) {
-    differ_only_in(@edited_during_run, run.script().library, @library)
-  }
+  claim if @stop is some(stop) { stop.edits.account_for(@library) }
+  claim if @run is some(run) { run.edits.account_for(@library) }
 
   // Only an edit that's asked for by name can leave a macro with no steps, if it had some.
   claim every pub method except [define, replace_steps, remove, rename] {
@@ -111,12 +109,16 @@ pub type Macros<Command: Owned + Copy> {
   }
 
   claim every pub method except [play, take_up, next, report, resume, cancel] {
-    identical(@run, old @run)
+    if old @run is some(before) {
+      @run is some(run) and run.is_unmoved(before)
+    } else {
+      @run is none
+    }
   }
 
   claim every pub method except [next, forget_stop] {
     @stop_position() == (old self).stop_position()
-      and identical(@stop?.library, (old self).stop?.library)
+      and identical(@stop?.edits.original, (old self).stop?.edits.original)
   }
 
   claim every pub method except [next] { @last_run_left_stop == old @last_run_left_stop }
@@ -130,15 +132,9 @@ pub type Macros<Command: Owned + Copy> {
     forget_stop,
   ] { identical(@stop, old @stop) }
 
-  claim every pub method except [
-    define,
-    replace_steps,
-    remove,
-    rename,
-    stop_recording,
-    play,
-    take_up,
-  ] { identical(@edited_during_run, old @edited_during_run) }
+  claim every pub method except [define, replace_steps, remove, rename, stop_recording] {
+    if old @run is some(before) and @run is some(run) { identical(run.edits, before.edits) }
+  }
 
   claim every pub method except [next, report] {
     @is_canceled_too_late() == (old self).is_canceled_too_late()

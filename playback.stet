@@ -1,11 +1,12 @@
 // One run of a macro, as a state machine that hands out one event at a time.
 
 import ./counters { Counters }
+import ./edits { Edits }
 import ./outcome { Ending, Outcome, Place }
 import ./problem { Problem }
 import ./script { Progress, Script }
 import ./steps { Library, Repeat }
-import ./stop { Way }
+import ./stop { Stop, Way }
 
 // What the caller should do next.
 pub type Event<Command: Owned> =
@@ -27,6 +28,8 @@ type Phase<Command: Owned> =
 pub type Playback<Command: Owned + Copy> {
   // The macros as they were when the run began, so that an edit can't move a step from under it.
   library: Frozen<Library<Command>>,
+  // What has been edited since, for the stop that it may leave.
+  pub readonly edits: Edits<Command>,
   // The current step. It's empty if the run has none to take, or has finished.
   pub readonly position: List<Place>,
   phase: Phase<Command>,
@@ -36,6 +39,7 @@ pub type Playback<Command: Owned + Copy> {
 }
   claim @steps_taken <= @step_budget
   claim every place in @position { @library.has(place.macro_name) }
+  claim identical(@edits.original, @library)
 
   // A run that's under way is always at some step, and one that stops early says which.
   claim match @phase {
@@ -65,7 +69,8 @@ pub fn Playback.new(
 
   first = Place { macro_name: name, step: 0, pass: 0, repeat }
   position: List<Place> = if repeat is :times(0) { [] } else { [first] }
-  Playback { library, position, phase: :starting, step_budget }
+  edits = Edits.since(library)
+  Playback { library, edits, position, phase: :starting, step_budget }
 }
 
 pub fn Playback.take_up(
@@ -79,7 +84,8 @@ pub fn Playback.take_up(
 
   claim result.ahead() == result.script().taken_up(position, way)
 
-  var run = Playback { library, position, phase: :starting, step_budget, is_taken_up: true }
+  edits = Edits.since(library)
+  var run = Playback { library, edits, position, phase: :starting, step_budget, is_taken_up: true }
   match way {
     :again => {}
     :skip_step => run.advance()
@@ -95,8 +101,13 @@ pub fn Playback.has_begun(self) -> Bool { @phase is not :starting }
 
 pub fn Playback.is_paused(self) -> Bool { @phase is :paused }
 
-// Whether a run that has ended can be taken up from its position.
-pub fn Playback.leaves_stop(self) -> Bool { @phase is :closing(ending) and ending is not :finished }
+pub fn Playback.note_edit(edit self, name: Str) { @edits.add(name) }
+
+// Where a run that has ended can be taken up, or none if it has nothing left to do.
+pub fn Playback.stop(self) -> Stop<Command>? {
+  if @phase is :closing(:finished) | :canceled_too_late { return none }
+  Stop { position: @position, edits: @edits }
+}
 
 // The closing marker is the last event, so the run should be dropped once it has given that.
 pub fn Playback.next(edit self, edit counters: Counters) -> Event<Command>? fails Problem {
@@ -329,6 +340,11 @@ fn has_another_pass(place: Place) -> Bool {
     :times(count) => place.pass + 1 < count
     :until_failure => place.pass < Size.largest()  // No single run's budget reaches this.
   }
+}
+
+// Whether nothing but its edits has changed.
+pub spec fn Playback.is_unmoved(self, since: Playback<Command>) -> Bool {
+  identical(self, Playback { ..since, edits: @edits })
 }
 
 pub spec fn Playback.has_ended(self) -> Bool {

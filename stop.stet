@@ -1,7 +1,7 @@
 // Where a run stopped, so that it can be taken up.
 
+import ./edits { Edits }
 import ./outcome { Place }
-import ./steps { Library }
 
 // How to go on from a stop.
 pub type Way =
@@ -9,15 +9,9 @@ pub type Way =
   | skip_step  // Go on as if that step had worked.
   | skip_pass  // Drop the rest of the innermost pass that's repeated, or else of the whole run.
 
-// It keeps just the names of the macros that were edited since its run began. If it kept that run's
-// macros to compare with, the next edit would have to copy them all.
-pub data Stop<Command: Owned> {
-  position: List<Place>,
-  edited: Set<Text>,
-  library: ProofOnly<Library<Command>>,  // Those macros, for the claims alone.
-}
+pub data Stop<Command: Owned> { position: List<Place>, edits: Edits<Command> }
 
 // The outermost macro in the position that has been edited, if there is one.
 pub fn Stop.edited_macro(self) -> Text? {
-  @position.first_where(place => @edited.has(place.macro_name))?.macro_name
+  @position.first_where(place => @edits.names.has(place.macro_name))?.macro_name
 }

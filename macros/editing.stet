@@ -21,7 +21,7 @@ pub fn Macros.define(edit self, name: Str, take new_steps: List<Step<Command>>) 
     other == name or identical(@steps_of(other), (old self).steps_of(other))
   }
 
-  claim @has_noted_edit(name, since: old self)
+  claim @counts_as_edited(each => each == name, since: old self)
 
   @note_edit(name)
   @library.edit_value(library => library[name] = new_steps)
@@ -47,7 +47,7 @@ pub fn Macros.replace_steps(edit self, name: Str, from: Int, to: Int, new_steps:
     other == name or identical(@steps_of(other), (old self).steps_of(other))
   }
 
-  claim if succeeds { @has_noted_edit(name, since: old self) }
+  claim if succeeds { @counts_as_edited(each => each == name, since: old self) }
 
   current = @steps_of(name) else fail :no_such_macro(name)
   if not (0 <= from <= to <= current.size) { fail :no_such_steps(from, to, current.size) }
@@ -66,7 +66,7 @@ pub fn Macros.remove(edit self, name: Str) -> List<Step<Command>>? {
     other == name or identical(@steps_of(other), (old self).steps_of(other))
   }
 
-  claim @has_noted_edit(name, since: old self)
+  claim @counts_as_edited(each => each == name, since: old self)
 
   @note_edit(name)
   @library.edit_value(library => library.swap_remove(name))
@@ -115,13 +115,10 @@ pub fn Macros.rename(edit self, name: Str, new_name: Str) fails Problem {
 
   // It counts as an edit of just the two names and the callers.
   claim if succeeds and new_name != name {
-    every each: Text {
-      @has_noted_edit_if(
-        each == name or each == new_name or calls(old @library, each, name),
-        each,
-        since: old self,
-      )
-    }
+    @counts_as_edited(
+      each => each == name or each == new_name or calls(old @library, each, name),
+      since: old self,
+    )
   }
 
   if not @library.has(name) { fail :no_such_macro(name) }

@@ -43,7 +43,6 @@ pub fn Macros.play(
   @protect_replaced_steps([:call(name, repeat)])
   @record_step(:call(name, repeat))
   @run = Playback.new(@library, name, repeat, step_budget)
-  @edited_during_run = Set()
 }
 
 // True from `play` or `take_up` until `next` has returned the run's last event.
@@ -154,15 +153,9 @@ pub fn Macros.next(edit self) -> Event<Command>? fails Problem {
   event = run.next(edit @counters)
   if event is some(:begin_undo_group) and run.is_taken_up { @stop = none }
   if event is some(:end_undo_group(_)) {
-    @last_run_left_stop = run.leaves_stop()
-    if @last_run_left_stop {
-      @stop = Stop {
-        position: run.position,
-        edited: @edited_during_run,
-        library: proof_only(run.script().library),
-      }
-    }
-
+    stop = run.stop()
+    @last_run_left_stop = stop is not none
+    if stop is not none { @stop = stop }
     @run = none
   }
 
@@ -370,7 +363,8 @@ pub spec fn Macros.is_new_run(self, step_budget: Size) -> Bool {
     and identical(@script(), @current_script())
     and @step_budget() == step_budget
     and @steps_left() == step_budget
-    and @edited_during_run.is_empty()
+    and @run is some(run)
+    and run.edits.names.is_empty()
 }
 
 // Whether the run was canceled during its last command, which has since worked.

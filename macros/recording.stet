@@ -46,7 +46,7 @@ pub fn Macros.stop_recording(edit self) fails Problem {
       identical(self, Macros { ..old self, recording: none, history: @history })
     } else {
       identical(@steps_of(done.name), some(done.steps[..]))
-        and @has_noted_edit(done.name, since: old self)
+        and @counts_as_edited(each => each == done.name, since: old self)
     }
   }
 

@@ -30,7 +30,7 @@ pub fn Macros.take_up(edit self, way: Way = :again, step_budget: Size = default_
   // Nobody is taken into the middle of a macro that has changed since its run began.
   claim if succeeds and old @stop is some(stopped) {
     every place in before {
-      identical(@library.get(place.macro_name), stopped.library.get(place.macro_name))
+      identical(@library.get(place.macro_name), stopped.edits.original.get(place.macro_name))
     }
   }
 
@@ -39,7 +39,6 @@ pub fn Macros.take_up(edit self, way: Way = :again, step_budget: Size = default_
   stop = @stop else fail :no_stop
   if stop.edited_macro() is some(name) { fail :edited_since_run(name) }
   @run = Playback.take_up(@library, stop.position, way, step_budget)
-  @edited_during_run = Set()
 }
 
 // Where a run that didn't finish can be taken up, or none if there's no such stop.
@@ -53,20 +52,16 @@ pub fn Macros.forget_stop(edit self) {
 }
 
 fn Macros.note_edit(edit self, name: Str) {
-  if @is_playing() { @edited_during_run.add(name) }
-  if edit @stop is some(stop) { stop.edited.add(name) }
+  if edit @run is some(run) { run.note_edit(name) }
+  if edit @stop is some(stop) { stop.edits.add(name) }
 }
 
 fn Macros.note_edit_of_callers(edit self, name: Str) {
-  claim every each: Text {
-    @has_noted_edit_if(calls(@library, each, name), each, since: old self)
-  }
+  claim @counts_as_edited(each => calls(@library, each, name), since: old self)
 
   callers = callers_of(@library, name)
   for done, caller in callers {
-    invariant every each: Text {
-      @has_noted_edit_if(callers[..done].has(each), each, since: old self)
-    }
+    invariant @counts_as_edited(each => callers[..done].has(each), since: old self)
 
     @note_edit(caller)
   }
@@ -77,32 +72,18 @@ fn Macros.note_edit_of_callers(edit self, name: Str) {
 pub spec fn Macros.is_taken_up(self) -> Bool { @run is some(run) and run.is_taken_up }
 
 pub spec fn Macros.is_edited_since_stopped_run(self, name: Str) -> Bool {
-  @stop is some(stop) and stop.edited.has(name)
+  @stop is some(stop) and stop.edits.names.has(name)
 }
 
-// Whether the stop and the run, if there are any, count just this macro as newly edited.
-pub spec fn Macros.has_noted_edit(self, name: Str, since: Macros<Command>) -> Bool {
-  every other: Text {
-    (@stop is none
-        or @is_edited_since_stopped_run(other)
-          == (other == name or since.is_edited_since_stopped_run(other)))
-      and (not @is_playing()
-        or @edited_during_run.has(other) == (other == name or since.edited_during_run.has(other)))
-  }
-}
-
-// Whether they count this macro as edited just if it's been edited now, or they already did.
-pub spec fn Macros.has_noted_edit_if(
+// Whether the run and the stop, if there are any, count just the macros that `is_edited` picks as
+// newly edited.
+pub spec fn Macros.counts_as_edited(
   self,
-  is_edited: Bool,
-  name: Str,
+  is_edited: fn(Str) -> Bool,
   since: Macros<Command>,
 ) -> Bool {
-  (@stop is none
-      or @is_edited_since_stopped_run(name)
-        == (is_edited or since.is_edited_since_stopped_run(name)))
-    and (not @is_playing()
-      or @edited_during_run.has(name) == (is_edited or since.edited_during_run.has(name)))
+  have_gained(@run?.edits, since.run?.edits, is_edited)
+    and have_gained(@stop?.edits, since.stop?.edits, is_edited)
 }
 
 // Whether the run that has just closed left a stop with just these steps ahead of it. If there are
@@ -115,17 +96,6 @@ pub spec fn Macros.has_left(self, rest: [[Place]], since: Macros<Command>) -> Bo
       @stop is some(stop)
         and stop.position == rest[0]
         and since.script().starting_at(stop.position) == rest
-        and identical(stop.edited, since.edited_during_run)
-        and identical(stop.library, since.script().library)
+        and identical(some(stop.edits), since.run?.edits)
     }
-}
-
-spec fn differ_only_in<Command: Owned>(
-  names: Set<Text>,
-  before: Library<Command>,
-  after: Library<Command>,
-) -> Bool {
-  every name: Text {
-    names.has(name) or identical(before.get(name), after.get(name))
-  }
 }
