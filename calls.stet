@@ -59,7 +59,7 @@ pub spec fn has_chain_from<Command: Owned>(
 }
 
 // Whether some chain of calls goes from `start` to `goal`. It may be just that one name.
-pub spec fn has_chain<Command: Owned>(library: Library<Command>, start: Str, goal: Str) -> Bool {
+spec fn has_chain<Command: Owned>(library: Library<Command>, start: Str, goal: Str) -> Bool {
   any chain: Chain { chain.goes(library, start, goal) }
 }
 

@@ -8,7 +8,7 @@ part macros/editing, macros/recording, macros/counting, macros/taking_up, macros
 must not panic
 must terminate
 
-import ./calls { calls, has_chain, has_chain_from, leads_to, own_steps_add_no_chain }
+import ./calls { calls, has_chain_from, leads_to, own_steps_add_no_chain }
 import ./counters { Counters }
 import ./edits { have_gained }
 import ./history { History, taken_back }

@@ -46,7 +46,7 @@ pub fn record_and_replay(commands: [Int], times: Size, step_budget: Size) -> Run
 // Plays a macro to its end, as a caller whose commands all work and who leaves prompts unanswered.
 pub fn play_through(take macros: Macros<Int>, name: Str, times: Size, step_budget: Size) -> Run {
   require not macros.is_playing() and macros.steps_of(name) is not none
-  proved require not macros.leads_to_replaced_steps(name)
+  proved require not macros.leads_to_replaced_steps([:call(name, :times(times))])
 
   spec library = (old macros).script().library
   spec wanted = commands_of(library, :call(name, :times(times)), horizon, horizon)

@@ -17,7 +17,7 @@ pub fn Macros.play(
     fails :already_playing
   } else if (old self).steps_of(name) is none {
     fails :no_such_macro(missing) and missing == name
-  } else if (old self).leads_to_replaced_steps(name) {
+  } else if (old self).leads_to_replaced_steps([:call(name, repeat)]) {
     fails :would_call_recording(called) and old @recording?.name == called
   } else {
     succeeds
@@ -40,7 +40,10 @@ pub fn Macros.play(
 
   if @is_playing() { fail :already_playing }
   if not @library.has(name) { fail :no_such_macro(name) }
-  @protect_replaced_steps([:call(name, repeat)])
+  if @recording is some(recording) {
+    @protect_replaced_steps(recording.name, [:call(name, repeat)])
+  }
+
   @record_step(:call(name, repeat))
   @run = Playback.new(@library, name, repeat, step_budget)
 }

@@ -1,7 +1,8 @@
 // Recording a macro, taking things back from it, and saving it.
 part of macros
 
-// A macro that's still being recorded.
+// A macro that's still being recorded. Callers can build, compare and print one, which a private
+// field would stop, so `Macros` keeps its history beside it.
 pub data Recording<Command: Owned> { name: Text, steps: List<Step<Command>> }
 
 // A macro that already has this name is kept until the recording is saved.
@@ -32,8 +33,7 @@ pub fn Macros.start_recording(edit self, name: Str) fails Problem {
 pub fn Macros.stop_recording(edit self) fails Problem {
   claim match old @recording {
     none => fails :not_recording
-    some(done) => if (old self).steps_of(done.name) is some([_, ..])
-        and has_chain_from(old @library, done.steps, done.name) {
+    some(done) => if (old self).leads_to_replaced_steps(done.steps) {
       fails :would_call_recording(called) and called == done.name
     } else {
       succeeds and @recording is none
@@ -56,31 +56,35 @@ pub fn Macros.stop_recording(edit self) fails Problem {
     }
   }
 
-  // An edit or a rename may have changed where its calls lead since they were played.
-  if @recording is some(recording) { @protect_replaced_steps(recording.steps) }
+  recording = @recording else fail :not_recording
 
-  Recording { name, steps } = @recording.take() else fail :not_recording
-  @history = History.new()
+  // An edit or a rename may have changed where its calls lead since they were played.
+  @protect_replaced_steps(recording.name, recording.steps)
+  name = copy recording.name
+  steps = @end_recording()
   if steps.is_empty() and @has_steps(name) { return }
   @define(name, steps)
   proof own_steps_add_no_chain(old @library, @library, name)
 }
 
-// Refuses steps that lead to the macro that's being recorded, if it has steps to lose.
-fn Macros.protect_replaced_steps(self, steps: [Step<Command>]) fails Problem {
-  if @recording is some(recording)
-      and @has_steps(recording.name)
-      and leads_to(@library, steps, recording.name) {
-    fail :would_call_recording(recording.name)
-  }
+// Saving a recording under this name would replace any steps that its macro has. So if there are
+// some, this refuses new steps that lead to them.
+fn Macros.protect_replaced_steps(self, name: Str, new_steps: [Step<Command>]) fails Problem {
+  if @has_steps(name) and leads_to(@library, new_steps, name) { fail :would_call_recording(name) }
 }
 
 // Ends the recording, if there is one, without saving it.
 pub fn Macros.discard_recording(edit self) {
   claim @recording is none
 
-  @recording = none
+  _ = @end_recording()
+}
+
+// Every recording ends here, and its history with it. Returns its steps, without copying them.
+fn Macros.end_recording(edit self) -> List<Step<Command>> {
   @history = History.new()
+  Recording { steps, .. } = @recording.take() else return []
+  steps
 }
 
 // Notes a command that has just worked. It's ignored if nothing is being recorded, or if a macro is
@@ -183,10 +187,9 @@ pub spec fn Macros.is_faithful(self) -> Bool {
   @history.explains(@recording?.steps else [], @merge)
 }
 
-// Whether playing this macro could reach steps that saving the recording would replace.
-pub spec fn Macros.leads_to_replaced_steps(self, name: Str) -> Bool {
+// Whether these steps lead to steps that saving the recording would replace.
+pub spec fn Macros.leads_to_replaced_steps(self, steps: [Step<Command>]) -> Bool {
   @recording is some(recording)
-    and @steps_of(recording.name) is some(replaced)
-    and replaced.size > 0
-    and has_chain(@library, name, recording.name)
+    and @steps_of(recording.name) is some([_, ..])
+    and has_chain_from(@library, steps, recording.name)
 }
