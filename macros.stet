@@ -136,9 +136,10 @@ pub type Macros<Command: Owned + Copy> {
     if old @run is some(before) and @run is some(run) { identical(run.edits, before.edits) }
   }
 
-  claim every pub method except [next, report] {
-    @is_canceled_too_late() == (old self).is_canceled_too_late()
+  claim every pub method except [report] {
+    if @is_playing() { @is_canceled_too_late() == (old self).is_canceled_too_late() }
   }
+
   claim every pub method { identical(@merge, old @merge) }
   claim every pub method except [
     start_recording,

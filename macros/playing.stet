@@ -48,6 +48,16 @@ pub fn Macros.play(
   @run = Playback.new(@library, name, repeat, step_budget)
 }
 
+// Whether a run is about to begin, with the macros as they are now and all of this budget.
+pub spec fn Macros.is_new_run(self, step_budget: Size) -> Bool {
+  @is_starting()
+    and identical(@script(), @current_script())
+    and @step_budget() == step_budget
+    and @steps_left() == step_budget
+    and @run is some(run)
+    and run.edits.names.is_empty()
+}
+
 // True from `play` or `take_up` until `next` has returned the run's last event.
 pub fn Macros.is_playing(self) -> Bool { @run is not none }
 
@@ -57,100 +67,25 @@ pub fn Macros.is_paused(self) -> Bool { @run is some(run) and run.is_paused() }
 // Returns what to do next, or none if the run is paused or there isn't one. Fails if the last
 // command hasn't been reported.
 pub fn Macros.next(edit self) -> Event<Command>? fails Problem {
-  spec was_open = (old self).is_undo_group_open()
-  spec reached = (old self).script().run_unattended((old self).progress())
-
   claim fails == (old self).is_report_due()
-  claim if fails { fails :report_due }
-  claim if fails { identical(self, old self) }
-  claim if succeeds and result is some(:command(_)) { @is_report_due() }
-  claim if succeeds {
-    (result is none) == ((old self).is_paused() or not (old self).is_playing())
-  }
+  claim if fails { fails :report_due and identical(self, old self) }
+  claim if succeeds { @is_in_turn(result, since: old self) }
+  claim if succeeds { @follows_script(result, since: old self) }
+  claim if succeeds { @has_tended_stop(result, since: old self) }
 
-  // Each run is one undo group, which holds all of its commands and prompts.
-  claim if succeeds {
-    match result {
-      some(:begin_undo_group) => not was_open and @is_undo_group_open()
-      some(:command(_) | :prompt(_)) => was_open and @is_undo_group_open()
-      some(:end_undo_group(_)) => was_open and not @is_undo_group_open() and not @is_playing()
-      none => identical(self, old self)
-    }
-  }
-
-  // Each command comes out of the budget, and a run that stops early says where.
-  claim if succeeds and result is some(:command(_)) {
-    0 <= @commands_left() < (old self).commands_left()
-  }
-
-  claim if succeeds and result is some(:end_undo_group(outcome)) {
-    outcome.position.is_empty() == (outcome.ending is :finished)
-  }
-
-  claim if (old self).is_paused() { succeeds and result is none }
-  claim if succeeds and result is some(:prompt(_)) { @is_paused() }
-  claim if (old self).has_ended() {
-    identical(@counters, old @counters) and (fails or result is none | some(:end_undo_group(_)))
-  }
-
-  // The opening marker takes no step.
-  claim if (old self).is_starting() {
-    succeeds
-      and result is some(:begin_undo_group)
-      and identical(@progress(), (old self).progress())
-      and @goes_on_with((old self).ahead())
-  }
-
-  // Calls and counter steps are taken in order, up to the first step that needs the caller. That
-  // one is issued just as it was stored, unless the run has to end first.
-  claim if (old self).is_ready() {
-    succeeds and identical(@progress().counters, reached.counters) and match result {
-      some(:command(command)) => @has_issued(:command(command), reached)
-      some(:prompt(label)) => @has_issued(:prompt(label), reached)
-      some(:end_undo_group(outcome)) => (old self).script().ending_at(reached) == outcome.ending
-        and outcome.position == (reached.ahead.first() else [])
-        and (old self).script().starting_at(outcome.position) == reached.ahead
-      else => false
-    }
-  }
-
-  // A prompt's answer is issued as part of the same step.
-  claim if (old self).input() is some(input) {
-    succeeds
-      and result is some(:command(command))
-      and identical(command, input)
-      and identical(@progress(), (old self).progress())
-      and not @has_ended()
-  }
-
-  // A run that has ended says how and where.
+  // A run that has ended does nothing more, and says how and where.
   claim if succeeds and (old self).ending() is some(ending) {
     result is some(:end_undo_group(outcome))
       and outcome.ending == ending
       and outcome.position == (old self).position()
+      and identical(@counters, old @counters)
   }
 
-  // A run leaves a stop, unless it has nothing left to do.
-  claim if succeeds and result is some(:end_undo_group(outcome)) {
-    if (old self).is_canceled_too_late() {
-      (old self).script().after(outcome.position).is_empty() and @has_left([], since: old self)
-    } else {
-      @has_left((old self).script().starting_at(outcome.position), since: old self)
-    }
-  } else if succeeds and result is some(:begin_undo_group) and (old self).is_taken_up() {
-    @stop_position() is none
-  } else {
-    identical(@stop, old @stop)
-  }
-
-  // The person is told of just the place that they'd go on from, or skip.
+  // The person is told of just the place that they'd go on from, or skip. `has_tended_stop` covers
+  // this, but only by way of script.stet.
   claim if succeeds and result is some(:end_undo_group(outcome)) and @last_run_left_stop {
     @stop_position() == outcome.position
   }
-
-  claim (succeeds and result is some(:end_undo_group(_)))
-    or @last_run_left_stop == old @last_run_left_stop
-  claim if succeeds { not @is_canceled_too_late() }
 
   edit run = try @run
   event = run.next(edit @counters)
@@ -165,45 +100,92 @@ pub fn Macros.next(edit self) -> Event<Command>? fails Problem {
   event
 }
 
+// Whether this event could come next in a run of any macro, so none of this rests on script.stet.
+// Each run is one undo group, which holds all of its commands and prompts. Each command comes out
+// of the budget, and a run that ends early says where.
+pub spec fn Macros.is_in_turn(self, event: Event<Command>?, since: Macros<Command>) -> Bool {
+  was_open = since.is_undo_group_open()
+  stays_open = was_open and @is_undo_group_open()
+  (event is none) == (since.is_paused() or not since.is_playing()) and match event {
+    none => identical(self, since)
+    some(:begin_undo_group) => not was_open and @is_undo_group_open()
+    some(:command(_)) =>
+      stays_open and @is_report_due() and 0 <= @commands_left() < since.commands_left()
+    some(:prompt(_)) => stays_open and @is_paused()
+    some(:end_undo_group(outcome)) => was_open
+      and not @is_playing()
+      and outcome.position.is_empty() == (outcome.ending is :finished)
+  }
+}
+
+// Whether this is just the event that the run's script calls for.
+pub spec fn Macros.follows_script(self, event: Event<Command>?, since: Macros<Command>) -> Bool {
+  if since.is_starting() {
+    // The opening marker takes no step.
+    event is some(:begin_undo_group)
+      and identical(@progress(), since.progress())
+      and @goes_on_with(since.ahead())
+  } else if since.input() is some(input) {
+    // A prompt's answer is issued as part of the same step.
+    event is some(:command(command))
+      and identical(command, input)
+      and identical(@progress(), since.progress())
+      and not @has_ended()
+  } else if since.is_ready() {
+    // Calls and counter steps are taken in order, up to the first step that needs the caller. That
+    // one is issued just as it was stored, unless the run has to end first.
+    reached = since.script().run_unattended(since.progress())
+    identical(@progress().counters, reached.counters) and match event {
+      some(:command(command)) => @has_issued(:command(command), reached)
+      some(:prompt(label)) => @has_issued(:prompt(label), reached)
+      some(:end_undo_group(outcome)) => since.script().ending_at(reached) == outcome.ending
+        and outcome.position == (reached.ahead.first() else [])
+        and since.script().starting_at(outcome.position) == reached.ahead
+      else => false
+    }
+  } else {
+    true  // No step can be taken, so `next`'s other claims say what comes.
+  }
+}
+
+// Whether this is the step at the top of `reached`, and it's now under way and has been paid for.
+pub spec fn Macros.has_issued(self, step: Step<Command>, reached: Progress) -> Bool {
+  @ahead() == reached.ahead
+    and identical(@script().step_at(@position()), some(step))
+    and @steps_left() == reached.steps_left - 1
+    and not @has_ended()
+}
+
 // Says whether the command that `next` last returned worked. Each command needs one report.
 pub fn Macros.report(edit self, succeeded: Bool) fails Problem {
   spec before = (old self).position()
+  spec innermost = before.find_last_where(place => place.repeat is :until_failure)
+  spec rest = (old self).script().after(before)
 
   claim succeeds == (old self).is_report_due()
-  claim if fails { fails :no_report_due }
-  claim if fails { identical(self, old self) }
-
-  // A failure that no repetition is waiting for stops the run, right where it is.
-  claim if succeeds and not succeeded and before.all(place => place.repeat is not :until_failure) {
-    @has_ended() and @position() == before
-  }
-
-  // Any other failure leaves the innermost repetition that's waiting for one.
-  claim if succeeds and not succeeded and not @has_ended() {
-    every depth, place in before {
-      if place.repeat is :until_failure
-          and before[depth + 1..].all(inner => inner.repeat is not :until_failure) {
-        @position().size <= depth
-      }
-    }
-  }
+  claim if fails { fails :no_report_due and identical(self, old self) }
 
   // A success crosses off that one step.
   claim if succeeds and (old self).ending() is none and succeeded {
     @goes_on_with((old self).ahead()[1..])
   }
 
-  // After a failure that a call was waiting for, the run goes on as if that call had finished.
+  // A failure ends the run right where it is, unless a call was waiting for one. Then the run goes
+  // on as if that call had finished.
   claim if succeeds and (old self).ending() is none and not succeeded {
-    match before.find_last_where(place => place.repeat is :until_failure) {
+    match innermost {
       none => @ends_as(:failed, before)
       some(0) => @ends_as(:repeated_until_failure, before)
       some(depth) => @goes_on_with(@script().after(before[..depth]))
     }
   }
 
+  // So it has left that repetition. The claim above covers this, but only by way of script.stet.
+  claim if succeeds and not succeeded and not @has_ended() and innermost is some(depth) {
+    @position().size <= depth
+  }
+
   // A report doesn't undo a cancellation, but a success still moves on to the next step, if any.
-  spec rest = (old self).script().after(before)
   claim if succeeds and (old self).ending() is some(ending) {
     if succeeded and not rest.is_empty() {
       @ends_as(ending, rest[0]) and @ahead() == rest
@@ -350,24 +332,6 @@ pub spec fn Macros.progress(self) -> Progress {
     steps_left: @steps_left(),
     counters: @counters.all(),
   }
-}
-
-// Whether this is the step at the top of `reached`, and it's now under way and has been paid for.
-pub spec fn Macros.has_issued(self, step: Step<Command>, reached: Progress) -> Bool {
-  @ahead() == reached.ahead
-    and identical(@script().step_at(@position()), some(step))
-    and @steps_left() == reached.steps_left - 1
-    and not @has_ended()
-}
-
-// Whether a run is about to begin, with the macros as they are now and all of this budget.
-pub spec fn Macros.is_new_run(self, step_budget: Size) -> Bool {
-  @is_starting()
-    and identical(@script(), @current_script())
-    and @step_budget() == step_budget
-    and @steps_left() == step_budget
-    and @run is some(run)
-    and run.edits.names.is_empty()
 }
 
 // Whether the run was canceled during its last command, which has since worked.

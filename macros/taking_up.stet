@@ -86,6 +86,22 @@ pub spec fn Macros.counts_as_edited(
     and have_gained(@stop?.edits, since.stop?.edits, is_edited)
 }
 
+// Whether this event has done what it should to the stop. A closing marker leaves one, unless the
+// run has nothing left to do, and the opening marker of a run that takes it up uses it up.
+pub spec fn Macros.has_tended_stop(self, event: Event<Command>?, since: Macros<Command>) -> Bool {
+  if event is some(:end_undo_group(outcome)) {
+    if since.is_canceled_too_late() {
+      since.script().after(outcome.position).is_empty() and @has_left([], since)
+    } else {
+      @has_left(since.script().starting_at(outcome.position), since)
+    }
+  } else {
+    is_used_up = event is some(:begin_undo_group) and since.is_taken_up()
+    @last_run_left_stop == since.last_run_left_stop
+      and if is_used_up { @stop is none } else { identical(@stop, since.stop) }
+  }
+}
+
 // Whether the run that has just closed left a stop with just these steps ahead of it. If there are
 // none, it has to have left the earlier stop alone.
 pub spec fn Macros.has_left(self, rest: [[Place]], since: Macros<Command>) -> Bool {
