@@ -1,8 +1,9 @@
-// Records a person's commands as macros, and plays them back.
+// Records a person's commands as macros, and plays them back. This file has the type, and each part
+// has one subject's methods and rules.
 
 pub module
 
-part macros/editing, macros/recording, macros/counting, macros/taking_up, macros/playing
+part macros/editing, macros/recording, macros/counting, macros/playing, macros/taking_up
 
 // A panic in the middle of a run would take the person's unsaved work with it.
 must not panic
@@ -39,108 +40,28 @@ pub type Macros<Command: Owned + Copy> {
   counters: Counters = Counters.new(),
   merge: fn(Command, Command) -> Command?,
   pub readonly recording: Recording<Command>? = none,
-  history: History<Command> = History.new(),
+  history: History<Command> = History.new(),  // What that recording was given.
+  // It's dropped when it's over. It shares the library, which the next edit would have to copy.
   run: Playback<Command>? = none,
   stop: Stop<Command>? = none,
   // Whether the latest closing marker left a stop. The outcome doesn't say, for a canceled run.
   pub readonly last_run_left_stop: Bool = false,
 }
-  claim @history.step_count() == (@recording?.steps.size else 0)
-
-  // A recording holds just what it was given and wasn't taken back, in order.
-  claim every pub method {
-    if (old self).is_faithful() { @is_faithful() }
-  }
-
-  claim every pub method except [
-    stop_recording,
-    discard_recording,
-    record,
-    record_prompt,
-    set_counter,
-    add_to_counter,
-    take_back,
-    take_back_several,
-    play,
-    cancel,
-    rename,
-  ] { identical(@given(), (old self).given()) }
-
-  // Until a run begins, its call is the last thing that a recording was given.
-  claim if @recording is not none and @run is some(run) and not run.has_begun() {
-    @history.given.last() is some(:call(_, _))
-  }
-
-  // A stop is inside the macros that its run began with.
-  claim if @stop is some(stop) {
-    not stop.position.is_empty()
-      and every place in stop.position { stop.edits.original.has(place.macro_name) }
-  }
-
-  // No change to a macro goes unnoticed by the stop, or by a run that may leave one.
-  claim if @stop is some(stop) { stop.edits.account_for(@library) }
-  claim if @run is some(run) { run.edits.account_for(@library) }
-
-  // Only an edit that's asked for by name can leave a macro with no steps, if it had some.
+  // A claim about every method can only stand here. So these name the parts' rules, and list the
+  // only methods that may change each thing. A method that's added later may change none of them.
+  // Editing. Only an edit that's asked for by name may spoil a macro. A save may replace one too.
   claim every pub method except [define, replace_steps, remove, rename] {
-    every name: Text {
-      if (old self).steps_of(name) is some([_, ..]) { @steps_of(name) is some([_, ..]) }
-    }
+    @has_spoiled_no_macro(since: old self)
   }
-
-  // And only such an edit can replace a macro's steps with steps that lead back to it.
-  claim every pub method except [define, replace_steps, remove, rename] {
-    every name: Text {
-      if (old self).steps_of(name) is some(before)
-          and not before.is_empty()
-          and @steps_of(name) is some(after) {
-        identical(after, before) or not has_chain_from(@library, after, name)
-      }
-    }
-  }
-
-  // Each part of the state is changed only by the calls that are about it.
-  claim every pub method except [define, replace_steps, remove, rename, stop_recording] {
-    identical(@library, old @library)
-  }
-
-  claim every pub method except [set_counter, add_to_counter, next] {
-    identical(@counters, old @counters)
-  }
-
-  claim every pub method except [play, take_up, next, report, resume, cancel] {
-    if old @run is some(before) {
-      @run is some(run) and run.is_unmoved(before)
-    } else {
-      @run is none
-    }
-  }
-
-  claim every pub method except [next, forget_stop] {
-    @stop_position() == (old self).stop_position()
-      and identical(@stop?.edits.original, (old self).stop?.edits.original)
-  }
-
-  claim every pub method except [next] { @last_run_left_stop == old @last_run_left_stop }
-  claim every pub method except [
-    define,
-    replace_steps,
-    remove,
-    rename,
-    stop_recording,
-    next,
-    forget_stop,
-  ] { identical(@stop, old @stop) }
 
   claim every pub method except [define, replace_steps, remove, rename, stop_recording] {
-    if old @run is some(before) and @run is some(run) { identical(run.edits, before.edits) }
+    identical(@library, old @library) and @counts_nothing_as_edited(since: old self)
   }
 
-  claim every pub method except [report] {
-    if @is_playing() { @is_canceled_too_late() == (old self).is_canceled_too_late() }
-  }
-
-  claim every pub method { identical(@merge, old @merge) }
+  // Recording. It's changed by what starts it, ends it, adds to it or takes back from it, and by a
+  // rename of its calls. `play` adds a call, which `cancel` may take back.
+  claim @has_history_in_step()
+  claim every pub method { @stays_faithful(since: old self) }
   claim every pub method except [
     start_recording,
     stop_recording,
@@ -154,39 +75,48 @@ pub type Macros<Command: Owned + Copy> {
     play,
     cancel,
     rename,
-  ] { identical(@recording, old @recording) }
-
-  // A run keeps to the macros that it began with, and only `next` spends its budget.
-  claim every pub method {
-    if (old self).is_playing() and @is_playing() {
-      identical(@script(), (old self).script())
-        and @step_budget() == (old self).step_budget()
-        and @is_taken_up() == (old self).is_taken_up()
-    }
+  ] {
+    identical(@recording, old @recording) and identical(@given(), (old self).given())
   }
 
-  claim every pub method except [play, take_up, next] {
-    if @is_playing() { @steps_left() == (old self).steps_left() }
-  }
-
-  // Nothing that happens during a run gets into a recording.
+  // Nothing that happens during a run gets into it. These four don't add to it.
   claim every pub method except [stop_recording, discard_recording, cancel, rename] {
     if (old self).is_playing() { identical(@recording, old @recording) }
   }
 
-  // A run that has ended stays ended.
-  claim every pub method except [play, take_up] {
-    if (old self).has_ended() { @has_ended() }
+  // Counting. A counter is changed by the caller, or by a step that `next` takes.
+  claim every pub method except [set_counter, add_to_counter, next] {
+    identical(@counters, old @counters)
   }
 
-  // A run that's paused stays where it is.
+  // Playing. Only the calls that drive a run move it, and only two of them start one.
+  claim every pub method except [play, take_up, next, report, resume, cancel] {
+    @has_left_run_alone(since: old self)
+  }
+
+  claim every pub method except [play, take_up] { @has_started_no_run(since: old self) }
+
+  // Only `next` spends the budget, and only its markers open or close an undo group.
+  claim every pub method except [play, take_up, next] {
+    if @is_playing() { @steps_left() == (old self).steps_left() }
+  }
+
+  claim every pub method except [next] { @is_undo_group_open() == (old self).is_undo_group_open() }
+
+  // A run that's paused stays where it is, until it's answered or canceled.
   claim every pub method except [resume, cancel] {
     if (old self).is_paused() { @is_paused() and @position() == (old self).position() }
   }
 
-  // Only a marker opens or closes an undo group, and only a new run gets a new budget.
-  claim every pub method except [next] { @is_undo_group_open() == (old self).is_undo_group_open() }
-  claim every pub method except [play, take_up] { @commands_left() <= (old self).commands_left() }
+  // Only a command's report can show that a cancellation came too late.
+  claim every pub method except [report] {
+    if @is_playing() { @is_canceled_too_late() == (old self).is_canceled_too_late() }
+  }
+
+  // Taking up. Only a marker leaves a stop or uses it up, and only the caller forgets it.
+  claim @has_missed_no_edit()
+  claim every pub method except [next, forget_stop] { @has_kept_stop(since: old self) }
+  claim every pub method except [next] { @last_run_left_stop == old @last_run_left_stop }
 
 // `merge` is given two commands that were recorded one after the other. It returns one command that
 // does the work of both, or none to keep them apart.

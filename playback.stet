@@ -105,8 +105,10 @@ pub fn Playback.note_edit(edit self, name: Str) { @edits.add(name) }
 
 // Where a run that has ended can be taken up, or none if it has nothing left to do.
 pub fn Playback.stop(self) -> Stop<Command>? {
+  proved require @has_ended()
+
   if @phase is :closing(:finished) | :canceled_too_late { return none }
-  Stop { position: @position, edits: @edits }
+  Stop.new(@position, @edits)
 }
 
 // The closing marker is the last event, so the run should be dropped once it has given that.

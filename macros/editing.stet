@@ -1,6 +1,18 @@
 // Reading and editing the macros by name.
 part of macros
 
+// The rule for every method but the edits below: a macro that had steps still has some, and they
+// haven't been replaced with steps that lead back to it.
+pub spec fn Macros.has_spoiled_no_macro(self, since: Macros<Command>) -> Bool {
+  every name: Text {
+    if since.steps_of(name) is some(before) and not before.is_empty() {
+      @steps_of(name) is some(after)
+        and not after.is_empty()
+        and (identical(after, before) or not has_chain_from(@library, after, name))
+    }
+  }
+}
+
 // Returns the names of all the macros, sorted.
 pub fn Macros.names(self) -> List<Text> {
   claim result.is_sorted()

@@ -4,6 +4,24 @@ part of macros
 // Enough for a short macro on each line of a long file, and soon reached by an endless one.
 pub const default_step_budget = 100_000
 
+// The rule for every method that doesn't drive a run. One that edits a macro only tells it of that.
+pub spec fn Macros.has_left_run_alone(self, since: Macros<Command>) -> Bool {
+  before = since.run else return @run is none
+  @run is some(run) and run.is_unmoved(before)
+}
+
+// The rule for every method but `play` and `take_up`: a run that has ended stays ended, and one
+// that goes on keeps to the macros and the budget that it began with.
+pub spec fn Macros.has_started_no_run(self, since: Macros<Command>) -> Bool {
+  (if since.has_ended() { @has_ended() })
+    and @commands_left() <= since.commands_left()
+    and if since.is_playing() and @is_playing() {
+      identical(@script(), since.script())
+        and @step_budget() == since.step_budget()
+        and @is_taken_up() == since.is_taken_up()
+    }
+}
+
 // Starts a run, whose events then come from `next`. It takes at most `step_budget` steps. If a
 // macro is being recorded, it gets one call to this one. That's refused if the call leads to steps
 // that saving the recording would replace.

@@ -5,6 +5,21 @@ part of macros
 // field would stop, so `Macros` keeps its history beside it.
 pub data Recording<Command: Owned> { name: Text, steps: List<Step<Command>> }
 
+// The history always has an entry for each of the recording's steps. Until a run begins, its call
+// is the last thing that a recording was given.
+pub spec fn Macros.has_history_in_step(self) -> Bool {
+  @history.step_count() == (@recording?.steps.size else 0)
+    and if @recording is not none and @run is some(run) and not run.has_begun() {
+      @history.given.last() is some(:call(_, _))
+    }
+}
+
+// After every method, a recording still holds just what it was given and wasn't taken back, in
+// order, merged by the caller's own rule.
+pub spec fn Macros.stays_faithful(self, since: Macros<Command>) -> Bool {
+  identical(@merge, since.merge) and if since.is_faithful() { @is_faithful() }
+}
+
 // A macro that already has this name is kept until the recording is saved.
 pub fn Macros.start_recording(edit self, name: Str) fails Problem {
   claim succeeds == (old @recording is none and not (old self).is_playing())

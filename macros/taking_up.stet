@@ -1,6 +1,27 @@
 // The stop that a run leaves, the edits that spoil it, and taking it up.
 part of macros
 
+// No change to a macro ever goes unnoticed by the stop, or by a run that may leave one.
+pub spec fn Macros.has_missed_no_edit(self) -> Bool {
+  (if @stop is some(stop) { stop.edits.account_for(@library) })
+    and if @run is some(run) { run.edits.account_for(@library) }
+}
+
+// The rule for every method that changes no macro: the run and the stop note no edit. The stop may
+// have gone, or have been replaced at a closing marker.
+pub spec fn Macros.counts_nothing_as_edited(self, since: Macros<Command>) -> Bool {
+  has_closed = since.is_undo_group_open() and not @is_undo_group_open()
+  (@stop is none or has_closed or identical(@stop, since.stop))
+    and if since.run is some(before) and @run is some(run) { identical(run.edits, before.edits) }
+}
+
+// The rule for every method but `next` and `forget_stop`: the stop stays where it is, in the macros
+// that its run began with.
+pub spec fn Macros.has_kept_stop(self, since: Macros<Command>) -> Bool {
+  @stop_position() == since.stop_position()
+    and identical(@stop?.edits.original, since.stop?.edits.original)
+}
+
 // Starts a run from the stop, with the macros and counters as they are now. It has its own undo
 // group and budget, and uses up the stop at its opening marker.
 pub fn Macros.take_up(edit self, way: Way = :again, step_budget: Size = default_step_budget)
@@ -52,12 +73,16 @@ pub fn Macros.forget_stop(edit self) {
 }
 
 fn Macros.note_edit(edit self, name: Str) {
+  claim @counts_as_edited(each => each == name, since: old self)
+  claim @has_left_run_alone(since: old self) and @has_kept_stop(since: old self)
+
   if edit @run is some(run) { run.note_edit(name) }
-  if edit @stop is some(stop) { stop.edits.add(name) }
+  if edit @stop is some(stop) { stop.note_edit(name) }
 }
 
 fn Macros.note_edit_of_callers(edit self, name: Str) {
   claim @counts_as_edited(each => calls(@library, each, name), since: old self)
+  claim @has_left_run_alone(since: old self) and @has_kept_stop(since: old self)
 
   callers = callers_of(@library, name)
   for done, caller in callers {
