@@ -104,7 +104,7 @@ pub fn Playback.is_paused(self) -> Bool { @phase is :paused }
 pub fn Playback.note_edit(edit self, name: Str) { @edits.add(name) }
 
 // Where a run that has ended can be taken up, or none if it has nothing left to do.
-pub fn Playback.stop(self) -> Stop<Command>? {
+pub fn Playback.into_stop(take self) -> Stop<Command>? {
   proved require @has_ended()
 
   if @phase is :closing(:finished) | :canceled_too_late { return none }

@@ -109,10 +109,9 @@ pub fn Macros.next(edit self) -> Event<Command>? fails Problem {
   event = run.next(edit @counters)
   if event is some(:begin_undo_group) and run.is_taken_up { @stop = none }
   if event is some(:end_undo_group(_)) {
-    stop = run.stop()
+    stop = @run.take()?.into_stop()
     @last_run_left_stop = stop is not none
     if stop is not none { @stop = stop }
-    @run = none
   }
 
   event

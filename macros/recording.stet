@@ -1,7 +1,7 @@
 // Recording a macro, taking things back from it, and saving it.
 part of macros
 
-// A macro that's still being recorded. Callers can build, compare and print one, which a private
+// A macro that's still being recorded. Callers can build and compare one, which a private
 // field would stop, so `Macros` keeps its history beside it.
 pub data Recording<Command: Owned> { name: Text, steps: List<Step<Command>> }
 
