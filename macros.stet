@@ -49,6 +49,7 @@ pub type Macros<Command: Owned + Copy> {
 }
   // A claim about every method can only stand here. So these name the parts' rules, and list the
   // only methods that may change each thing. A method that's added later may change none of them.
+  //
   // Editing. Only an edit that's asked for by name may spoil a macro. A save may replace one too.
   claim every pub method except [define, replace_steps, remove, rename] {
     @has_spoiled_no_macro(since: old self)
@@ -79,7 +80,8 @@ pub type Macros<Command: Owned + Copy> {
     identical(@recording, old @recording) and identical(@given(), (old self).given())
   }
 
-  // Nothing that happens during a run gets into it. These four don't add to it.
+  // Nothing that happens during a run gets into it. These only end it, drop the run's call or
+  // rename its calls.
   claim every pub method except [stop_recording, discard_recording, cancel, rename] {
     if (old self).is_playing() { identical(@recording, old @recording) }
   }

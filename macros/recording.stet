@@ -1,8 +1,8 @@
 // Recording a macro, taking things back from it, and saving it.
 part of macros
 
-// A macro that's still being recorded. Callers can build and compare one, which a private
-// field would stop, so `Macros` keeps its history beside it.
+// A macro that's still being recorded. Callers can build and compare one, which a private field
+// would stop, so `Macros` keeps its history beside it.
 pub data Recording<Command: Owned> { name: Text, steps: List<Step<Command>> }
 
 // The history always has an entry for each of the recording's steps. Until a run begins, its call
